@@ -1,0 +1,85 @@
+const smallest = "ring 400\nshooter taw 0 -220\nmarble red 10 20\nout red\n"
+
+test "reads every kind of line, in any order" {
+  text = """
+    # For the spring meeting.
+    stay taw blue
+    out red  # the hard one
+    title Card #7:  the cut
+    marble red 10 -20.5
+    marble blue 50 0 25
+    marble spare 0 90
+
+    shooter taw 0 -220 19
+    ring 400
+    friction 0.1
+    bounce 0.8
+    speed 0.5 1.25
+    wobble 2 5
+    """
+  expect parse(text) == Layout {
+    title: "Card #7: the cut",
+    ring_radius: 200.0,
+    marbles: [
+      Marble { name: "taw", start: vec2(0.0, -220.0), radius: 9.5, goal: :stay },
+      Marble { name: "red", start: vec2(10.0, -20.5), radius: 8.0, goal: :leave },
+      Marble { name: "blue", start: vec2(50.0, 0.0), radius: 12.5, goal: :stay },
+      Marble { name: "spare", start: vec2(0.0, 90.0), radius: 8.0, goal: :free },
+    ],
+    friction: 0.1,
+    bounce: 0.8,
+    slowest: 500,
+    fastest: 1250,
+    aim_wobble: 2.0,
+    speed_wobble: 5.0,
+  }
+}
+
+test "marbles may touch" {
+  expect parse(smallest + "marble blue 19.6 32.8").marbles.size == 3
+}
+
+test "a file from Windows reads the same" {
+  expect parse("\u{feff}" + smallest.replace("\n", "\r\n")) == parse(smallest)
+}
+
+test "a mistake is reported with its line" {
+  (line, message) = each(
+    ("marble blue 25.9 20", "blue overlaps red"),
+    ("marble red 90 0", "two marbles are named red"),
+    ("marble blue 1", "expected: marble NAME X Y [SIZE]"),
+    ("marble blue 90 0 16 1", "expected: marble NAME X Y [SIZE]"),
+    ("marble blue nan 0", "a position in mm must be a number from -10000 to 10000, not nan"),
+    ("friction 0", "friction must be a number from 0.005 to 1, not 0"),
+    ("speed 2 1", "the slowest speed must come first"),
+    ("stay red", "red can't both go out and stay"),
+    ("stay blue", "no marble is named blue"),
+    ("out", "expected: out NAME..."),
+    ("ring 300", "there can be only one ring line"),
+    ("out far\nmarble far 300 0", "far is already outside the ring"),
+    (
+      "spin 3",
+      "spin isn't one of: title, ring, shooter, marble, out, stay, friction, bounce, speed, wobble",
+    ),
+  )
+  expect mistake_in(smallest + line) == Mistake { line: 5, message }
+}
+
+test "a layout needs a ring, a shooter and a target" {
+  expect mistake_in("") == Mistake { message: "this line is missing: ring DIAMETER" }
+  expect mistake_in("ring 400")
+    == Mistake { message: "this line is missing: shooter NAME X Y [SIZE]" }
+  expect mistake_in("ring 400\nshooter taw 0 0\nout taw")
+    == Mistake { message: "name a marble other than the shooter to knock out, with: out NAME" }
+}
+
+test "a damaged layout is read or refused, and never panics" (position: u8, byte: u8) {
+  var bytes = copy (smallest + "speed 1 2\nwobble 1 2\nstay taw").bytes
+  bytes[Int(position) % bytes.size] = byte
+  _ = parse(bytes.utf8_lossy()) catch _ { return }
+}
+
+fn mistake_in(text: Str) -> Mistake? {
+  _ = parse(text) catch mistake { return mistake }
+  none
+}
