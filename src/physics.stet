@@ -1,0 +1,81 @@
+// Plays a shot out, going straight from each knock to the next.
+import vectors { vec2 }
+import ./contact { first_contact }
+import ./layout { Layout, shooter }
+import ./motion { Roll, Vector }
+import ./run { Knock, Run }
+
+// Two marbles always part at least this fast, in millimeters a second. Without it, one that
+// friction presses against another, or one in a tight cluster, would knock infinitely often in a
+// finite time.
+pub const least_parting_speed = 1.0
+
+// Two marbles will touch at this time, unless either is knocked first.
+type Forecast { time: F64, first: Size, second: Size }
+
+fn Forecast.involves(self, marble: Size) -> Bool { @first == marble or @second == marble }
+
+// `velocity` is the shooter's, as it leaves the hand.
+pub fn play(layout: Layout, velocity: Vector) -> Run {
+  var rolls =
+    layout.marbles.map(marble => Roll(0.0, marble.start, vec2(0.0, 0.0), layout.braking()))
+  rolls[shooter] = Roll(0.0, layout.marbles[shooter].start, velocity, layout.braking())
+
+  var run = Run(rolls), forecasts = List<Forecast>()
+  add_forecasts(edit forecasts, layout, run, shooter, shooter)
+  while earliest(forecasts) is some(next) {
+    invariant every forecast in forecasts { forecast.time >= run.now() }
+
+    run.record(collide(layout, run.last_rolls, next))
+    forecasts.retain(other => not other.involves(next.first) and not other.involves(next.second))
+    add_forecasts(edit forecasts, layout, run, next.first, next.first)
+    add_forecasts(edit forecasts, layout, run, next.second, next.first)
+  }
+
+  run
+}
+
+fn earliest(forecasts: [Forecast]) -> Forecast? { forecasts.min_by(forecast => forecast.time) }
+
+// Adds the next contact of `marble` with each other marble but `skipped`.
+fn add_forecasts(
+  edit forecasts: List<Forecast>,
+  layout: Layout,
+  run: Run,
+  marble: Size,
+  skipped: Size,
+) {
+  for other, roll in run.last_rolls {
+    if other == marble or other == skipped { continue }
+    reach = layout.marbles[marble].radius + layout.marbles[other].radius
+    if first_contact(run.last_rolls[marble], roll, reach, run.now()) is some(time) {
+      forecasts.push(Forecast { time, first: marble, second: other })
+    }
+  }
+}
+
+// The marbles push each other along the line of their centers, and keep their total momentum.
+fn collide(layout: Layout, rolls: [Roll], forecast: Forecast) -> Knock {
+  Forecast { time, first, second } = forecast
+  line = rolls[second].position_at(time) - rolls[first].position_at(time)
+  drift = rolls[first].velocity_at(time) + rolls[second].velocity_at(time)
+  (striker, struck) = if drift.dot(line) >= 0.0 { (first, second) } else { (second, first) }
+
+  (from, to) = (rolls[striker].position_at(time), rolls[struck].position_at(time))
+  normal = (to - from).normalize() else panic("touching marbles have different centers")
+  closing_speed = (rolls[striker].velocity_at(time) - rolls[struck].velocity_at(time)).dot(normal)
+  change = normal * (closing_speed + max(layout.bounce * closing_speed, least_parting_speed))
+
+  (striker_mass, struck_mass) = (layout.marbles[striker].mass(), layout.marbles[struck].mass())
+  share = struck_mass / (striker_mass + struck_mass)
+  striker_velocity = rolls[striker].velocity_at(time) - change * share
+  struck_velocity = rolls[struck].velocity_at(time) + change * (1.0 - share)
+  Knock {
+    time,
+    striker,
+    struck,
+    closing_speed,
+    striker_roll: Roll(time, from, striker_velocity, layout.braking()),
+    struck_roll: Roll(time, to, struck_velocity, layout.braking()),
+  }
+}

@@ -1,0 +1,66 @@
+import random
+import ./samples { crowd, ring_with }
+import ./shot { heading }
+
+fn pairs(run: Run) -> List<(Int, Int)> { run.knocks.map(knock => (knock.striker, knock.struck)) }
+
+test "a miss knocks nothing" {
+  run = play(ring_with("marble red 17 0\nout red"), vec2(0.0, 2000.0))
+  expect run.knocks.is_empty()
+  expect run.last_rolls[1].resting_place() == vec2(17.0, 0.0)
+}
+
+test "a full hit passes the speed on, as the textbook says" {
+  layout = ring_with("marble red 0 0\nout red")
+  [knock] = play(layout, vec2(0.0, 1000.0)).knocks else panic("one knock")
+  arriving = (1000.0 * 1000.0 - 2.0 * 0.06 * 9810.0 * 204.0).sqrt()
+  expect knock.closing_speed.is_near(arriving, 1e-9)
+  expect knock.struck_roll.speed.is_near(0.95 * arriving, 1e-9)
+  expect knock.striker_roll.speed.is_near(0.05 * arriving, 1e-9)
+}
+
+test "equal, perfectly bouncy marbles leave a cut at right angles" {
+  layout = ring_with("marble red 8 0\nout red\nbounce 1")
+  [knock] = play(layout, vec2(0.0, 1000.0)).knocks else panic("one knock")
+  expect (knock.struck_roll.heading - heading(30.0)).length() < 1e-9
+  expect (knock.striker_roll.heading - heading(-60.0)).length() < 1e-9
+}
+
+test "a knock travels down a row, however fast the shot" {
+  layout = ring_with("marble far 0 100\nmarble near 0 0\nmarble middle 0 50\nout far")
+  run = play(layout, vec2(0.0, each(1500.0, 1e4, 1e6)))
+  expect pairs(run)[..3] == [(0, 2), (2, 3), (3, 1)]
+}
+
+test "a touching row acts as Newton's cradle" {
+  layout = ring_with("marble a 0 0\nmarble b 0 16\nmarble c 0 32\nout c\nbounce 1")
+  run = play(layout, vec2(0.0, 1000.0))
+  expect pairs(run) == [(0, 1), (1, 2), (2, 3)]
+  expect run.last_rolls.map(roll => roll.speed > 1e-6) == [false, false, false, true]
+}
+
+test "a marble that was knocked aside isn't hit where it used to be going" {
+  layout = ring_with("marble red 8 0\nmarble behind 0 100\nout red")
+  expect pairs(play(layout, vec2(0.0, 2000.0))) == [(0, 1)]
+}
+
+test "each knock keeps momentum, and adds no energy beyond the least parting speed's" (seed: u32) {
+  var rng = random.new(seed)
+  layout = crowd(edit rng)
+  run = play(layout, heading(rng.normal() * 8.0) * (rng.float() * 10000.0))
+  var rolls = copy run.first_rolls
+  for knock in run.knocks {
+    (a, b) = (layout.marbles[knock.striker].mass(), layout.marbles[knock.struck].mass())
+    a_before = rolls[knock.striker].velocity_at(knock.time)
+    b_before = rolls[knock.struck].velocity_at(knock.time)
+    a_after = knock.striker_roll.velocity_at(knock.time)
+    b_after = knock.struck_roll.velocity_at(knock.time)
+    expect ((a_after - a_before) * a + (b_after - b_before) * b).length() < 1e-9 * (a + b)
+    expect a * a_after.length_squared() + b * b_after.length_squared()
+      <= a * a_before.length_squared() + b * b_before.length_squared() + min(a, b) * 1.001
+    rolls[knock.striker] = knock.striker_roll
+    rolls[knock.struck] = knock.struck_roll
+  }
+
+  expect rolls == run.last_rolls
+}

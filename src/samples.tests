@@ -1,0 +1,36 @@
+// Layouts that several modules' tests share.
+import random
+import vectors { vec2 }
+import ./layout { Layout, Marble }
+import ./layout_file
+
+// Returns a 400 mm ring with the shooter, taw, just below it, and whatever `lines` adds.
+pub fn ring_with(lines: Str) -> Layout {
+  layout_file.parse("ring 400\nshooter taw 0 -220\n{lines}") catch mistake {
+    panic("{mistake.message}")
+  }
+}
+
+// Returns up to 12 crowded marbles of mixed sizes, many of them touching, on any ground.
+pub fn crowd(edit rng: random.Rng) -> Layout {
+  var marbles = [Marble { name: "taw", start: vec2(0.0, -150.0) }] + List<Marble>()
+  for number in 1..12 {
+    radius = if rng.chance(0.5) { 8.0 } else { 2.5 + rng.float() * 27.5 }
+    var start = vec2(rng.normal(), rng.normal()) * 30.0
+    if number > 1 and rng.chance(0.5) {
+      neighbor = marbles[marbles.size - 1]
+      start = neighbor.start + start.normalize_or_zero() * (neighbor.radius + radius)
+    }
+
+    if marbles.all(other => (other.start - start).length() > other.radius + radius - 1e-10) {
+      marbles.push(Marble { name: "m{number}", start, radius })
+    }
+  }
+
+  Layout {
+    ring_radius: 140.0,
+    marbles,
+    friction: [0.005, 0.06, 0.2, 1.0][rng.below(4)],
+    bounce: [0.0, 0.5, 0.9, 1.0][rng.below(4)],
+  }
+}
