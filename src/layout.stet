@@ -10,6 +10,7 @@ pub type Goal = leave | stay | free
 
 // The ring's center is at (0, 0), with x to the right and y up the card.
 pub data Marble { name: Text, start: Vector, radius: F64 = 8.0, goal: Goal = :free }
+  where 2.5 <= radius <= 30.0
 
 // The shooter's position in a layout's marbles.
 pub const shooter = 0
@@ -24,7 +25,7 @@ pub data Layout {
   fastest: Speed = 2500,
   aim_wobble: F64 = 0.5,     // How many degrees the player's aim may be off, either way.
   speed_wobble: F64 = 10.0,  // The same for the speed, in percent.
-} where marbles.size > shooter, slowest <= fastest
+} where marbles.size > shooter, 25.0 <= ring_radius <= 5000.0, slowest <= fastest
 
 pub fn Layout.braking(self) -> F64 { @friction * gravity }
 
