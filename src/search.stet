@@ -1,0 +1,110 @@
+// Samples aims and strengths, and picks the success that best survives being misjudged.
+import parallel
+import ./judge { is_success, shortfall }
+import ./layout { Layout, shooter }
+import ./physics { play }
+import ./shot { Aim, Shot, full_turn, heading }
+import ./steadiness { survivals }
+
+pub type SampleCount = Int where 1 <= it <= 10_000_000
+
+// Measuring a shot's steadiness takes dozens of runs, so it's done for at most one sample in this
+// many. That leaves successes out only when they're plentiful.
+const samples_per_comparison = 20
+
+pub data Found { shot: Shot, successes: Int }
+
+// Returns the nearest miss if no sample succeeds.
+pub fn best_shot(layout: Layout, samples: SampleCount) -> Found {
+  choose(layout, sample_shots(layout, samples))
+}
+
+fn works(layout: Layout, shot: Shot) -> Bool { is_success(layout, play(layout, shot.velocity())) }
+
+fn choose(layout: Layout, shots: [Shot]) -> Found {
+  require not shots.is_empty()
+
+  // A miss is never chosen over a success.
+  claim if shots.any(shot => works(layout, shot)) { works(layout, result.shot) }
+
+  successes = parallel.filter(shots, shot => works(layout, shot))
+  if successes.is_empty() {
+    return Found { shot: nearest_miss(layout, shots), successes: 0 }
+  }
+
+  compared = successes.first_items(shots.size.ceil_div(samples_per_comparison))
+  Found { shot: steadiest(layout, compared), successes: successes.size }
+}
+
+fn nearest_miss(layout: Layout, shots: [Shot]) -> Shot {
+  shortfalls = parallel.map(shots, shot => shortfall(layout, play(layout, shot.velocity())))
+  shots[shortfalls.find_min_by(distance => distance) else panic("there's at least one shot")]
+}
+
+// A tie goes to the shot that best survives twice the wobble, and then to the gentlest.
+fn steadiest(layout: Layout, shots: [Shot]) -> Shot {
+  require not shots.is_empty()
+
+  claim shots.has(result)
+  claim every shot in shots { survivals(layout, shot) <= survivals(layout, result) }
+
+  finalists = most_surviving(layout, most_surviving(layout, shots, 1.0), 2.0)
+  finalists.min_by(shot => shot.speed) else panic("some shot survives most often")
+}
+
+fn most_surviving(layout: Layout, shots: [Shot], scale: F64) -> List<Shot> {
+  require not shots.is_empty()
+
+  claim every best in result { shots.has(best) }
+  claim every best in result {
+    every shot in shots {
+      survivals(layout, shot, scale) <= survivals(layout, best, scale)
+    }
+  }
+
+  counts = parallel.map(shots, shot => survivals(layout, shot, scale))
+  most = counts.max() else panic("there's at least one shot")
+  var best = List<Shot>()
+  for i, shot in shots {
+    if counts[i] == most { best.push(shot) }
+  }
+
+  best
+}
+
+// These are the steps of the R2 sequence, any first part of which covers a square evenly. So the
+// search needs no seed, and the first successes are a fair sample of them all.
+const aim_stride = 0.7548776662466927
+const speed_stride = 0.5698402909980532
+
+fn sample_shots(layout: Layout, count: SampleCount) -> List<Shot> {
+  aims = aims_at_marbles(layout)
+  speed_count = layout.fastest - layout.slowest + 1
+  List.filled_by(count, i => Shot {
+    aim: aims[spread(i, aim_stride, aims.size)],
+    speed: layout.slowest + spread(i, speed_stride, speed_count),
+  })
+}
+
+// Returns the sequence's item at `index`, scaled to be below `limit`.
+fn spread(index: Int, stride: F64, limit: Int) -> Int {
+  fraction = (0.5 + F64(index) * stride).floor_mod(1.0)
+  (fraction * F64(limit)).floor().to_int(0, limit - 1) else panic("the fraction is below 1")
+}
+
+// Any other aim moves no target. Even the smallest, farthest marble spans two aims.
+fn aims_at_marbles(layout: Layout) -> List<Aim> {
+  hand = layout.marbles[shooter]
+  var aims = List<Aim>()
+  for aim in 0..full_turn {
+    direction = heading(F64(aim) / 100.0)
+    is_on_a_marble = layout.marbles[shooter + 1..].any(marble => {
+      offset = marble.start - hand.start
+      offset.dot(direction) > 0.0 and offset.cross(direction).abs() < marble.radius + hand.radius
+    })
+
+    if is_on_a_marble { aims.push(aim) }
+  }
+
+  aims
+}

@@ -1,0 +1,27 @@
+import ./samples { ring_with }
+
+fn picture(outcomes: [Bool]) -> List<Text> {
+  outcomes.chunks(columns).map(row => {
+    var marks = ""
+    for works in row {
+      marks.add(if works { "o" } else { "." })
+    }
+
+    marks
+  })
+}
+
+test "a shot that's barely hard enough fails if it's any softer" {
+  // The target has to roll 208 mm, which takes 716 mm/s.
+  layout = ring_with("marble red 0 0\nout red\nwobble 0 9")
+  expect survivals(layout, Shot { aim: 0, speed: 720 }) == 4 * columns
+  expect picture(misjudged_outcomes(layout, Shot { aim: 0, speed: 720 }))[3..5]
+    == ["ooooooooo", "........."]
+}
+
+test "a shot near the target's right edge fails if it goes further right" {
+  // The target's edge is 4.17 degrees to the right.
+  layout = ring_with("marble red 0 0\nout red\nwobble 4 0")
+  expect picture(misjudged_outcomes(layout, Shot { aim: 250, speed: 2500 }))[0] == "oooooo..."
+  expect picture(misjudged_outcomes(layout, Shot { aim: 250, speed: 2500 }, 2.0))[0] == ".oooo...."
+}
