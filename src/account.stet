@@ -1,0 +1,106 @@
+// An attempt, put into words.
+import ./attempt { Attempt }
+import ./judge { all_goals_met, final_place, meets_goal }
+import ./layout { shooter }
+import ./run { Knock }
+
+pub fn verdict(attempt: Attempt) -> Str {
+  claim (result == "Successful shot") == all_goals_met(attempt.layout, attempt.run)
+
+  if attempt.is_success { "Successful shot" } else { "This shot fails" }
+}
+
+pub fn bearing(attempt: Attempt) -> Text { "{attempt.shot.degrees().to_fixed(2)}°" }
+
+pub fn strength(attempt: Attempt) -> Text { meters_a_second(F64(attempt.shot.speed)) }
+
+// Nobody can see a hundredth of a degree, so this says where on the first marble to look.
+pub fn aim_hint(attempt: Attempt) -> Text {
+  first = attempt.run.knocks.first() else return "at no marble in reach"
+  roll = attempt.run.first_rolls[shooter]
+  marble = attempt.layout.marbles[first.struck]
+  rightward = roll.heading.cross(marble.start - roll.from)
+  if rightward.abs() < 0.05 { return "straight at {marble.name}" }
+  side = if rightward > 0.0 { "right" } else { "left" }
+  "{rightward.abs().to_fixed(1)} mm {side} of {marble.name}'s center"
+}
+
+pub fn strength_hint(attempt: Attempt) -> Text {
+  "enough to roll {(attempt.run.first_rolls[shooter].length() / 1000.0).to_fixed(2)} m on its own"
+}
+
+pub fn survival(attempt: Attempt) -> Text {
+  "Works in {attempt.misjudged.count(works => works)} of {attempt.misjudged.size} tries"
+}
+
+pub fn wobble(attempt: Attempt) -> Text {
+  "aim off by up to {attempt.layout.aim_wobble}°, speed by up to {attempt.layout.speed_wobble}%"
+}
+
+pub data Entry { time: Text, event: Text, speed: Text }
+
+// Returns an entry for each knock, in the run's order.
+pub fn entries(attempt: Attempt) -> List<Entry> {
+  claim result.size == attempt.run.knocks.size
+
+  attempt.run.knocks.map(knock => entry(attempt, knock))
+}
+
+fn entry(attempt: Attempt, knock: Knock) -> Entry {
+  marbles = attempt.layout.marbles
+  Entry {
+    time: "{knock.time.to_fixed(3)} s",
+    event: "{marbles[knock.striker].name} hits {marbles[knock.struck].name}",
+    speed: meters_a_second(knock.closing_speed.abs()),
+  }
+}
+
+fn meters_a_second(speed: F64) -> Text { "{(speed / 1000.0).to_fixed(3)} m/s" }
+
+// `is_as_asked` is none for a marble that may end anywhere.
+pub data Ending { text: Text, is_as_asked: Bool? }
+
+// Says where each marble ends, if it has a goal or it moved.
+pub fn endings(attempt: Attempt) -> List<Ending> {
+  var found = List<Ending>()
+  for index, marble in attempt.layout.marbles {
+    rest = attempt.run.last_rolls[index].resting_place()
+    if marble.goal is :free and rest == marble.start { continue }
+
+    place = final_place(attempt.layout, attempt.run, index)
+    clearance = (rest.length() - attempt.layout.ring_radius).abs() - marble.radius
+    amount = if clearance < 1.0 { "just" } else { "{clearance.to_fixed(0)} mm" }
+    text = match place {
+      :inside if rest == marble.start => "{marble.name} stays inside, untouched"
+      :inside => "{marble.name} ends {amount} inside the line"
+      :outside => "{marble.name} ends {amount} outside the line"
+      :on_the_line => "{marble.name} ends on the line"
+    }
+
+    is_as_asked: Bool? = if marble.goal is :free { none } else { meets_goal(marble, place) }
+    found.push(Ending { text, is_as_asked })
+  }
+
+  found
+}
+
+// The whole account, for a terminal.
+pub fn report(attempt: Attempt) -> List<Text> {
+  var lines: List<Text> = [
+    "{verdict(attempt)}.",
+    "Aim {bearing(attempt)}: {aim_hint(attempt)}.",
+    "Strength {strength(attempt)}: {strength_hint(attempt)}.",
+    "{survival(attempt)} ({wobble(attempt)}).",
+  ]
+  for index, each in entries(attempt) {
+    lines.push("{index + 1}. {each.time}: {each.event} at {each.speed}")
+  }
+
+  for ending in endings(attempt) {
+    lines.push(
+      if ending.is_as_asked == false { "{ending.text} (not as asked)" } else { ending.text }
+    )
+  }
+
+  lines
+}

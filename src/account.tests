@@ -1,0 +1,31 @@
+import ./samples { ring_with }
+import ./shot { Shot }
+
+test "a success is told from the aim to where each marble ends" {
+  layout = ring_with(
+    "marble red 0 0\nmarble blue 90 0\nmarble spare -90 0\nout red\nstay blue\nwobble 0 9"
+  )
+  expect report(Attempt(layout, Shot { aim: 0, speed: 720 })) == [
+    "Successful shot.",
+    "Aim 0.00°: straight at red.",
+    "Strength 0.720 m/s: enough to roll 0.44 m on its own.",
+    "Works in 36 of 63 tries (aim off by up to 0°, speed by up to 9%).",
+    "1. 0.327 s: taw hits red at 0.527 m/s",
+    "taw ends 177 mm inside the line",
+    "red ends 5 mm outside the line",
+    "blue stays inside, untouched",
+  ]
+}
+
+test "a failure says which marble spoiled it" {
+  lines = report(Attempt(ring_with("marble red 0 0\nout red"), Shot { aim: 0, speed: 707 }))
+  expect lines[0] == "This shot fails."
+  expect lines.last() == "red ends on the line (not as asked)"
+}
+
+test "left and right are the player's" {
+  layout = ring_with("marble red 0 0\nout red")
+  expect aim_hint(Attempt(layout, Shot { aim: 100, speed: 900 })) == "3.8 mm right of red's center"
+  expect aim_hint(Attempt(layout, Shot { aim: 35900, speed: 900 })) == "3.8 mm left of red's center"
+  expect aim_hint(Attempt(layout, Shot { aim: 9000, speed: 900 })) == "at no marble in reach"
+}

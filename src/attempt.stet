@@ -1,0 +1,31 @@
+// The one shot that a card is about. All that the card says comes from here.
+import ./audit { is_sound }
+import ./judge { all_goals_met }
+import ./layout { Layout }
+import ./physics { play }
+import ./run { Run }
+import ./shot { Shot }
+import ./steadiness { misjudged_outcomes }
+
+pub type Attempt {
+  pub readonly layout: Layout,
+  pub readonly shot: Shot,
+  pub readonly run: Run,
+  pub readonly is_success: Bool,
+  pub readonly misjudged: List<Bool>,
+}
+  claim @is_success == all_goals_met(@layout, @run)
+
+pub fn Attempt.new(layout: Layout, shot: Shot) -> Attempt {
+  claim identical(result.layout, layout) and result.shot == shot
+  claim identical(result.run, play(layout, shot.velocity()))
+  claim is_sound(layout, result.run)
+
+  run = play(layout, shot.velocity())
+  if not is_sound(layout, run) {
+    panic("the simulation overlapped marbles or misplaced a knock")
+  }
+
+  is_success = judge.is_success(layout, run)
+  Attempt { layout, shot, run, is_success, misjudged: misjudged_outcomes(layout, shot) }
+}
