@@ -11,6 +11,14 @@ pub type Aim = Int where 0 <= it < full_turn
 
 pub data Shot { aim: Aim, speed: Speed }
 
+pub fn Shot.nearest(degrees: F64, meters_a_second: F64) -> Shot {
+  require 0.0 <= degrees <= 360.0, 0.01 <= meters_a_second <= 10.0
+
+  aim = (degrees * 100.0).round().to_int() else panic("the aim is in range")
+  speed = (meters_a_second * 1000.0).round().to_int() else panic("the speed is in range")
+  Shot { aim: aim % full_turn, speed }
+}
+
 pub fn Shot.degrees(self) -> F64 { F64(@aim) / 100.0 }
 
 pub fn Shot.velocity(self) -> Vector { heading(@degrees()) * F64(@speed) }
@@ -23,3 +31,11 @@ test "an aim is a compass bearing" {
   expect Shot { aim: 0, speed: 100 }.velocity() == vec2(0.0, 100.0)
   expect (Shot { aim: 9000, speed: 100 }.velocity() - vec2(100.0, 0.0)).length() < 1e-12
 }
+
+test "a shot that's printed and typed in again is the same shot" (shot: Shot) {
+  degrees = shot.degrees().to_fixed(2).to_float() else panic("a number")
+  speed = (F64(shot.speed) / 1000.0).to_fixed(3).to_float() else panic("a number")
+  expect Shot.nearest(degrees, speed) == shot
+}
+
+expect Shot.nearest(359.999, 1.0) == Shot { aim: 0, speed: 1000 }
