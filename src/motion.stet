@@ -37,6 +37,12 @@ pub fn Roll.distance_at(self, time: F64) -> F64 {
   elapsed * (@speed - 0.5 * @braking * elapsed)
 }
 
+// Returns none if the marble stops before it has rolled that far.
+pub fn Roll.time_to_cover(self, distance: F64) -> F64? {
+  speed_squared = @speed * @speed - 2.0 * @braking * distance
+  if speed_squared > 0.0 { @start_time + (@speed - speed_squared.sqrt()) / @braking } else { none }
+}
+
 pub fn Roll.position_at(self, time: F64) -> Vector { @from + @heading * @distance_at(time) }
 
 pub fn Roll.velocity_at(self, time: F64) -> Vector { @heading * @speed_at(time) }

@@ -38,3 +38,14 @@ pub fn Run.record(edit self, knock: Knock) {
   @last_rolls[knock.struck] = knock.struck_roll
   @knocks.push(knock)
 }
+
+// Returns all of one marble's rolls, in order.
+pub fn Run.rolls_of(self, marble: Size) -> List<Roll> {
+  var rolls: List<Roll> = [@first_rolls[marble]]
+  for knock in @knocks {
+    if knock.striker == marble { rolls.push(knock.striker_roll) }
+    if knock.struck == marble { rolls.push(knock.struck_roll) }
+  }
+
+  rolls
+}
