@@ -1,0 +1,193 @@
+// The picture: a chalk ring on pavement, with the marbles, their trails and the numbered knocks.
+import markup
+import vectors { vec2 }
+import ./attempt { Attempt }
+import ./labels { Board }
+import ./layout { Goal }
+import ./motion { Vector }
+import ./shot { heading }
+import ./svg { color_of, pair, rounded, text_width }
+import ./view { Track, View, side }
+
+const chalk = "#f2efe6"
+const badge_radius = 9.0
+const name_size = 13.0
+const legend_height = 34.0
+
+const definitions: Html = embed "definitions.svg"
+
+type Scene { attempt: read Attempt, view: View, tracks: List<Track> }
+
+pub fn draw(attempt: Attempt) -> Html {
+  view = View(attempt.layout, attempt.run)
+  scene = Scene { attempt, view, tracks: view.tracks(attempt.layout, attempt.run) }
+  count = scene.tracks.size
+  """
+    <svg width="{side}" height="{side}">
+    {definitions}{scene.ground()}
+    {List.filled_by(count, index => scene.trail(index))}
+    {List.filled_by(count, index => scene.start_mark(index))}
+    {scene.labels()}
+    {List.filled_by(count, index => scene.marble(index))}
+    {scene.legend()}
+    </svg>
+    """
+}
+
+fn Scene.radius(self, marble: Size) -> F64 {
+  rounded(@attempt.layout.marbles[marble].radius * @view.scale)
+}
+
+fn Scene.start(self, marble: Size) -> Vector { @view.pixel(@attempt.layout.marbles[marble].start) }
+
+fn Scene.ground(self) -> Html {
+  center = pair(@view.pixel(vec2(0.0, 0.0)))
+  radius = rounded(@attempt.layout.ring_radius * @view.scale)
+  """
+    <rect width="{side}" height="{side}" fill="url(#pavement)"/>
+    <rect width="{side}" height="{side}" filter="url(#grit)"/>
+    <g transform="translate({center})">
+    <circle r="{radius}" fill="{chalk}" fill-opacity="0.035"/>
+    <circle r="{radius}" fill="none" stroke="{chalk}" stroke-width="4" filter="url(#chalk)"/>
+    </g>
+    """
+}
+
+fn Scene.trail(self, marble: Size) -> Html {
+  track = @tracks[marble]
+  if not track.moves() { return "" }
+  points = track.corners().map(corner => pair(@view.pixel(corner))).join(" ")
+  """
+    <g fill="none" stroke="{color_of(@attempt.layout, marble)}" stroke-width="2" stroke-linejoin="round">
+    <polyline points="{points}"/>{@trail_end(marble)}
+    </g>
+
+    """
+}
+
+// An arrow where the marble rolls out of the picture, or an outline where it stops.
+fn Scene.trail_end(self, marble: Size) -> Html {
+  roll = @tracks[marble].last_roll()
+  if @view.exit_time(roll, -8.0) is some(time) {
+    tip = pair(@view.pixel(roll.position_at(time)))
+    angle = rounded(roll.heading.x.atan2(roll.heading.y).to_degrees())
+    return "<path d='M-6,10 0,0 6,10' transform='translate({tip}) rotate({angle})'/>"
+  }
+
+  rest = pair(@view.pixel(roll.resting_place()))
+  "<circle r='{@radius(marble)}' transform='translate({rest})' stroke-width='1.2' stroke-dasharray='3 2'/>"
+}
+
+// Returns the chalk mark that shows what's asked of a marble, around the origin.
+fn goal_mark(goal: Goal, radius: F64) -> Html {
+  reach = rounded(radius + 4.0)
+  match goal {
+    :leave => {
+      ticks = List
+        .filled_by(4, i => {
+          direction = heading(45.0 + 90.0 * F64(i))
+          "M{pair(direction * reach)} {pair(direction * (reach + 5.0))}"
+        })
+        .join(" ")
+      "<g stroke='#ffb38a'><circle r='{reach}'/><path d='{ticks}'/></g>"
+    }
+    :stay => "<rect x='{-reach}' y='{-reach}' width='{2.0 * reach}' height='{2.0 * reach}' rx='3' stroke='#9be3d6'/>"
+    :free => ""
+  }
+}
+
+fn Scene.start_mark(self, marble: Size) -> Html {
+  """
+    <g transform="translate({pair(@start(marble))})" fill="none" stroke-width="1.5">
+    <circle r="{@radius(marble)}" fill="{color_of(@attempt.layout, marble)}" fill-opacity="0.22"/>
+    {goal_mark(@attempt.layout.marbles[marble].goal, @radius(marble))}
+    </g>
+
+    """
+}
+
+fn Scene.marble(self, marble: Size) -> Html {
+  radius = @radius(marble)
+  """
+    <g transform="translate({pair(@start(marble))})">
+    <circle r="{radius}" cx="{rounded(0.18 * radius)}" cy="{rounded(0.25 * radius)}" opacity="0.4"/>
+    <circle r="{radius}" fill="{color_of(@attempt.layout, marble)}"/>
+    <use href="#glass" transform="scale({radius})"/>
+    </g>
+
+    """
+}
+
+// Returns a board that knows where the marbles start and stop, and where their trails run.
+fn Scene.board(self) -> Board {
+  var board = Board()
+  board.reserve(vec2(side / 2.0, side), vec2(side / 2.0, legend_height))
+  for marble, track in @tracks {
+    corners = track.corners().map(corner => @view.pixel(corner))
+    reach = vec2(@radius(marble), @radius(marble))
+    board.reserve(corners[0], reach + 4.0)
+    board.reserve(corners[corners.size - 1], reach)
+    for i in 1..corners.size { board.add_line(corners[i - 1], corners[i]) }
+  }
+
+  board
+}
+
+// In a crowd some labels don't fit, so the names of marbles with goals get the first choice.
+fn Scene.labels(self) -> List<Html> {
+  var board = @board(), labels = List<Html>()
+  for index, marble in @attempt.layout.marbles {
+    if marble.goal is not :free { labels.push(@name_label(edit board, index)) }
+  }
+
+  for index in 0..@attempt.run.knocks.size { labels.push(@knock_label(edit board, index)) }
+  for index, marble in @attempt.layout.marbles {
+    if marble.goal is :free { labels.push(@name_label(edit board, index)) }
+  }
+
+  labels
+}
+
+fn Scene.name_label(self, edit board: Board, marble: Size) -> Html {
+  name = @attempt.layout.marbles[marble].name
+  reach = vec2(text_width(name, name_size) / 2.0 + 1.0, 7.0)
+  spot = board.place(@start(marble), @radius(marble) + 6.0, reach) else return ""
+  """
+    <text transform="translate({pair(spot)})" y="4" font-size="{name_size}" text-anchor="middle" fill="{chalk}" opacity="0.85">{name}</text>
+
+    """
+}
+
+fn Scene.knock_label(self, edit board: Board, index: Size) -> Html {
+  knock = @attempt.run.knocks[index]
+  (from, to) = (@view.pixel(knock.striker_roll.from), @view.pixel(knock.struck_roll.from))
+  point = from + (to - from).normalize_or_zero() * @radius(knock.striker)
+  spot = board.place(point, 14.0, vec2(badge_radius, badge_radius) + 1.0) else return ""
+  """
+    <path d="M{pair(point)} {pair(spot)}" stroke="#ffd866"/>
+    <circle transform="translate({pair(point)})" r="2.2" fill="#ffd866"/>
+    {badge(index + 1, spot)}
+
+    """
+}
+
+// A knock's number looks the same in the picture and in the account.
+pub fn badge(number: Int, center: Vector) -> Html {
+  size = svg.size_to_fit("{number}", 11.5, 1.7 * badge_radius)
+  """
+    <g transform="translate({pair(center)})"><circle r="{badge_radius}" fill="#ffd866"/>
+    <text y="{rounded(0.35 * size)}" font-size="{size}" font-weight="bold" text-anchor="middle" fill="#2b2a26">{number}</text></g>
+    """
+}
+
+fn Scene.legend(self) -> Html {
+  """
+    <g transform="translate(0,{side - legend_height / 2.0})" font-size="12" fill="{chalk}" opacity="0.85">
+    <g transform="translate(26,0)" fill="none" stroke-width="1.5">{goal_mark(:leave, 1.5)}</g>
+    <text x="41" y="4">must leave</text>
+    <g transform="translate(134,0)" fill="none" stroke-width="1.5">{goal_mark(:stay, 2.5)}</g>
+    <text x="149" y="4">must stay</text>
+    <text x="{side - 18.0}" y="4" text-anchor="end">ring {2.0 * @attempt.layout.ring_radius} mm across</text>
+    </g>
+    """
+}

@@ -1,0 +1,52 @@
+// Small things that the picture and the card's text both need.
+import ./layout { Layout, shooter }
+import ./motion { Vector }
+
+// A hundredth of a pixel is finer than anyone can see.
+pub fn rounded(pixels: F64) -> F64 { pixels.round_to(2) }
+
+pub fn pair(point: Vector) -> Text { "{rounded(point.x)},{rounded(point.y)}" }
+
+// An estimate, since the viewer chooses the font. Letters past Latin, Greek and Cyrillic are wider.
+pub fn text_width(text: Str, font_size: F64) -> F64 {
+  var ems = 0.0
+  for letter in text.chars {
+    ems += if Int(letter) > 0x2000 { 1.0 } else if letter is 'A'..='Z' { 0.72 } else { 0.56 }
+  }
+
+  ems * font_size
+}
+
+// Returns `font_size`, or a smaller one if the text needs that to fit.
+pub fn size_to_fit(text: Str, font_size: F64, width: F64) -> F64 {
+  rounded(min(font_size, width / text_width(text, 1.0)))
+}
+
+table Glass | color: Str {
+  red       | "#f0544a"
+  blue      | "#4f9cf5"
+  green     | "#52c56f"
+  yellow    | "#f5d442"
+  violet    | "#b083f0"
+  orange    | "#f79a3e"
+  teal      | "#3cc9c0"
+  pink      | "#f58fc2"
+  lime      | "#b5dd4c"
+  brown     | "#b98558"
+  purple    | "#a25fd6"
+  gray      | "#a3a9b0"
+  black     | "#15171a"
+  white     | "#f4f1e8"
+}
+
+// The first of the colors above are the ones that are bright enough to hand out.
+const bright_colors = 10
+
+// A marble that's named for a color has it. Otherwise the shooter is white.
+pub fn color_of(layout: Layout, marble: Size) -> Str {
+  if Glass.from_name(layout.marbles[marble].name.lower_ascii()) is some(glass) {
+    return glass.color
+  }
+
+  if marble == shooter { Glass.white.color } else { Glass.all[(marble - 1) % bright_colors].color }
+}
