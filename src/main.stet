@@ -1,10 +1,11 @@
-// The command: reads a layout, finds a shot or takes the one that's given, and reports on it.
+// The command: reads a layout, finds a shot or takes the one that's given, and saves its card.
 import cli
 import io
 import printf
 import system
 import ./account
 import ./attempt { Attempt }
+import ./card
 import ./layout { Layout }
 import ./layout_file { Mistake }
 import ./search { SampleCount }
@@ -13,16 +14,17 @@ import ./shot { Shot }
 type Degrees = F64 where 0.0 <= it <= 360.0, "must be from 0 to 360"
 type MetersASecond = F64 where 0.01 <= it <= 10.0, "must be from 0.01 to 10"
 
-// Finds a trick shot for a ring of marbles.
+// Finds a trick shot for a ring of marbles, saves its card as an SVG and prints its account.
 data Options {
   layout: cli.File,
+  card: cli.File,
   samples: SampleCount = 20_000,  // how many shots to try
   aim: Degrees?,                  // skip the search, and shoot this way (clockwise from the top)
   speed: MetersASecond?,          // the speed in m/s that goes with --aim
 } where (aim is none) == (speed is none), "--aim and --speed go together"
 
 Options is cli.Cli {
-  layout as "LAYOUT", aim as "--aim DEGREES", speed as "--speed SPEED"
+  layout as "LAYOUT", card as "CARD", aim as "--aim DEGREES", speed as "--speed SPEED"
 }
 
 table Exit    | code: u8 {
@@ -45,6 +47,16 @@ fn read_layout(file: cli.File) -> Layout {
   }
 }
 
+fn check_card_path(options: Options) {
+  is_layout = io.is_same_file(options.layout.path(), options.card.path()) catch e {
+    fail Failure { exit: :lost_output, message: e.unquoted() }
+  }
+
+  if is_layout {
+    fail Failure { exit: :bad_input, message: "the card would overwrite the layout" }
+  }
+}
+
 // Returns the shot, and a line that says where it came from.
 fn pick_shot(options: Options, layout: Layout) -> (Shot, Text) {
   if options.aim is some(degrees) and options.speed is some(speed) {
@@ -62,8 +74,12 @@ fn pick_shot(options: Options, layout: Layout) -> (Shot, Text) {
 
 fn run(options: Options) -> Exit {
   layout = read_layout(options.layout)
+  check_card_path(options)
   (shot, origin) = pick_shot(options, layout)
   attempt = Attempt(layout, shot)
+  io.save(options.card.path(), card.draw(attempt, origin)) catch e {
+    fail Failure { exit: :lost_output, message: e.unquoted() }
+  }
 
   Console.print(origin)
   for line in account.report(attempt) { Console.print(printf.replace_control_chars(line)) }

@@ -1,5 +1,5 @@
 // These tests run the real main on a simulated machine.
-import server/scenarios { CommandResult, run_command }
+import server/scenarios { CommandResult, read_file, run_command }
 
 const one_target = "ring 400\nshooter taw 0 -220\nmarble red 0 0\nout red\n"
 const too_weak: Text = one_target + "speed 0.2 0.6\n"
@@ -16,32 +16,47 @@ fn refusal(message: Str) -> CommandResult {
 
 test "the shot that a search prints plays out the same when it's given back" with scenarios {
   with_tool(() => {
-    found = run_command("easy --samples 200")
+    found = run_command("easy card.svg --samples 200")
     lines = found.stdout.lines()
     expect found.exit_code == 0 and lines[1] == "Successful shot."
 
     aim = lines[2].trim_prefix("Aim ").cut_text("°").0
     speed = lines[3].trim_prefix("Strength ").cut(' ').0
-    given = run_command("easy --aim {aim} --speed {speed}")
+    given = run_command("easy card.svg --aim {aim} --speed {speed}")
     expect given.exit_code == 0 and given.stdout.lines()[1..] == lines[1..]
   })
 }
 
 test "a search that finds nothing says so, and exits with 1" with scenarios {
   with_tool(() => {
-    result = run_command("weak --samples 200")
+    result = run_command("weak card.svg --samples 200")
     expect result.exit_code == 1
     expect result.stdout.lines()[..2]
       == ["None of 200 sampled shots worked. This came nearest.", "This shot fails."]
+    expect read_file("card.svg") is some(saved) and saved.contains("This shot fails")
   })
 }
 
 test "bad input is refused with 2" with scenarios {
   with_tool(() => {
-    expect run_command("absent") == refusal("absent: no such file or folder")
-    expect run_command("crowded") == refusal("crowded:5: blue overlaps red")
+    expect run_command("absent card.svg") == refusal("absent: no such file or folder")
+    expect run_command("crowded card.svg") == refusal("crowded:5: blue overlaps red")
     for options in ["--aim 10", "--aim 400 --speed 1", "--aim 1 --speed nan", "--samples 0"] {
-      expect run_command("easy {options}").exit_code == 2
+      expect run_command("easy card.svg {options}").exit_code == 2
     }
+  })
+}
+
+test "the card never replaces the layout" with scenarios {
+  with_tool(() => {
+    expect run_command("easy ./easy") == refusal("the card would overwrite the layout")
+    expect read_file("easy") == one_target
+  })
+}
+
+test "a card that can't be saved ends the run with 3" with scenarios {
+  with_tool(() => {
+    result = run_command("easy nowhere/card.svg --samples 10")
+    expect result.exit_code == 3 and result.stdout == ""
   })
 }

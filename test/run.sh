@@ -3,6 +3,7 @@
 set -eu
 
 for layout in "$(dirname "$0")"/../examples/*.txt; do
-  "$PROGRAM" "$layout" > account
+  "$PROGRAM" "$layout" card.svg > account
   grep -qx 'Successful shot.' account
+  grep -q ">Successful shot<" card.svg
 done
