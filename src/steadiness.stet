@@ -11,19 +11,28 @@ pub const columns = 2 * aim_steps + 1
 pub const rows = 2 * speed_steps + 1
 
 // Returns whether each shot of the grid succeeds, in rows from the hardest to the softest, each
-// from left to right. The grid's edges are `scale` times the layout's wobble from its center.
+// from left to right. The largest slips are `scale` times the layout's wobble.
 pub fn misjudged_outcomes(layout: Layout, shot: Shot, scale: F64 = 1.0) -> List<Bool> {
   var outcomes = List<Bool>()
   for harder in reverse -speed_steps..=speed_steps {
-    percent = scale * layout.speed_wobble * F64(harder) / F64(speed_steps)
+    percent = scale * layout.speed_wobble * slip(harder, speed_steps)
     for rightward in -aim_steps..=aim_steps {
-      degrees = shot.degrees() + scale * layout.aim_wobble * F64(rightward) / F64(aim_steps)
+      // The rows are staggered, so that every shot has its own aim. Otherwise a hairline of success
+      // that happened to lie along a column would count seven times.
+      aim_slip = slip(rightward * rows + harder, aim_steps * rows + speed_steps)
+      degrees = shot.degrees() + scale * layout.aim_wobble * aim_slip
       velocity = heading(degrees) * (F64(shot.speed) * (1.0 + percent / 100.0))
       outcomes.push(is_success(layout, play(layout, velocity)))
     }
   }
 
   outcomes
+}
+
+// Spreads steps over -1 to 1, closest together near 0, since small slips are the commonest. That
+// also makes the middle of a narrow range of successes score above its edges.
+fn slip(step: Int, steps: Int) -> F64 {
+  (1.0 - (1.0 - F64(step.abs()) / F64(steps)).sqrt()).copysign(F64(step))
 }
 
 pub fn survivals(layout: Layout, shot: Shot, scale: F64 = 1.0) -> Int {
