@@ -3,7 +3,8 @@ import markup
 import vectors { vec2 }
 import ./account
 import ./attempt { Attempt }
-import ./scene
+import ./replay { Timeline }
+import ./scene { Scene, badge }
 import ./steadiness { aim_steps, columns, speed_steps }
 import ./svg { size_to_fit }
 import ./view { side }
@@ -20,8 +21,9 @@ const bad = "#b8402e"
 
 // `origin` says how the shot was found.
 pub fn draw(attempt: Attempt, origin: Str) -> Text {
+  scene = Scene(attempt)
   var column = Column { y: account_top }
-  column.add_knocks(attempt)
+  column.add_knocks(attempt, scene.timeline)
   column.add_endings(attempt)
 
   width = side + panel_width + 2.0 * padding
@@ -30,7 +32,7 @@ pub fn draw(attempt: Attempt, origin: Str) -> Text {
     <svg xmlns="http://www.w3.org/2000/svg" viewBox="0 0 {width} {height}" width="{width}" height="{height}" font-family="Helvetica, Arial, sans-serif">
     <title>{attempt.layout.title}</title>
     <rect width="{width}" height="{height}" fill="#f7f2e4"/>
-    {scene.draw(attempt)}
+    {scene.draw()}
     <g transform="translate({side + padding},0)" fill="{ink}" font-size="13">
     {headline(attempt, origin)}
     {figure(0.0, 138.0, "AIM, CLOCKWISE FROM THE TOP", account.bearing(attempt))}
@@ -97,12 +99,14 @@ fn Column.add(edit self, row: Html) {
   @y += row_height
 }
 
-fn Column.add_knocks(edit self, attempt: Attempt) {
+fn Column.add_knocks(edit self, attempt: Attempt, timeline: Timeline) {
   @add(caption(0.0, 0.0, "WHAT HIT WHAT, WHEN, AND CLOSING HOW FAST"))
   if attempt.run.knocks.is_empty() { @add(fitted(0.0, "Nothing is hit.")) }
   for index, entry in account.entries(attempt) {
+    time = attempt.run.knocks[index].time
     @add("""
-      {scene.badge(index + 1, vec2(9.0, -4.5))}
+      <rect x="-8" y="-16" width="{panel_width + 16.0}" height="{row_height}" rx="5" fill="#ffe7a0" opacity="0">{timeline.flash_at(time)}</rect>
+      <g>{timeline.reveal_at(time)}{badge(index + 1, vec2(9.0, -4.5))}</g>
       <text x="27" font-size="{size_to_fit(entry.event, 14.0, 190.0)}">{entry.event}</text>
       <g fill="{faint}" text-anchor="end"><text x="280">{entry.time}</text><text x="{panel_width}">{entry.speed}</text></g>
       """)

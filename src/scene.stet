@@ -1,10 +1,13 @@
 // The picture: a chalk ring on pavement, with the marbles, their trails and the numbered knocks.
+// A viewer that doesn't animate shows the marbles at the start, with everything else drawn in full.
 import markup
 import vectors { vec2 }
 import ./attempt { Attempt }
 import ./labels { Board }
 import ./layout { Goal }
 import ./motion { Vector }
+import ./replay { Timeline }
+import ./run { Knock }
 import ./shot { heading }
 import ./svg { color_of, pair, rounded, text_width }
 import ./view { Track, View, side }
@@ -16,20 +19,31 @@ const legend_height = 34.0
 
 const definitions: Html = embed "definitions.svg"
 
-type Scene { attempt: read Attempt, view: View, tracks: List<Track> }
+pub type Scene {
+  attempt: read Attempt,
+  view: View,
+  tracks: List<Track>,
+  pub readonly timeline: Timeline,
+}
 
-pub fn draw(attempt: Attempt) -> Html {
+pub fn Scene.new(attempt: Attempt) -> Scene {
   view = View(attempt.layout, attempt.run)
-  scene = Scene { attempt, view, tracks: view.tracks(attempt.layout, attempt.run) }
-  count = scene.tracks.size
+  tracks = view.tracks(attempt.layout, attempt.run)
+  timeline = Timeline(attempt.run, view, tracks)
+  Scene { attempt, view, tracks, timeline }
+}
+
+pub fn Scene.draw(self) -> Html {
+  count = @tracks.size
   """
     <svg width="{side}" height="{side}">
-    {definitions}{scene.ground()}
-    {List.filled_by(count, index => scene.trail(index))}
-    {List.filled_by(count, index => scene.start_mark(index))}
-    {scene.labels()}
-    {List.filled_by(count, index => scene.marble(index))}
-    {scene.legend()}
+    {definitions}{@ground()}
+    {List.filled_by(count, index => @trail(index))}
+    {List.filled_by(count, index => @start_mark(index))}
+    {@labels()}
+    {List.filled_by(count, index => @marble(index))}
+    {@attempt.run.knocks.map(knock => @flash(knock))}
+    {@legend()}
     </svg>
     """
 }
@@ -45,10 +59,10 @@ fn Scene.ground(self) -> Html {
   radius = rounded(@attempt.layout.ring_radius * @view.scale)
   """
     <rect width="{side}" height="{side}" fill="url(#pavement)"/>
-    <rect width="{side}" height="{side}" filter="url(#grit)"/>
+    <rect width="{side}" height="{side}" fill="url(#grit)"/>
     <g transform="translate({center})">
     <circle r="{radius}" fill="{chalk}" fill-opacity="0.035"/>
-    <circle r="{radius}" fill="none" stroke="{chalk}" stroke-width="4" filter="url(#chalk)"/>
+    <circle r="{radius}" fill="none" stroke="url(#chalk)" stroke-width="4"/>
     </g>
     """
 }
@@ -59,7 +73,9 @@ fn Scene.trail(self, marble: Size) -> Html {
   points = track.corners().map(corner => pair(@view.pixel(corner))).join(" ")
   """
     <g fill="none" stroke="{color_of(@attempt.layout, marble)}" stroke-width="2" stroke-linejoin="round">
-    <polyline points="{points}"/>{@trail_end(marble)}
+    <polyline points="{points}" stroke-width="1.2" stroke-dasharray="2 5" opacity="0.55"/>
+    <polyline points="{points}">{@timeline.tracing(@view, track)}</polyline>
+    {@trail_end(marble)}
     </g>
 
     """
@@ -113,6 +129,7 @@ fn Scene.marble(self, marble: Size) -> Html {
     <circle r="{radius}" cx="{rounded(0.18 * radius)}" cy="{rounded(0.25 * radius)}" opacity="0.4"/>
     <circle r="{radius}" fill="{color_of(@attempt.layout, marble)}"/>
     <use href="#glass" transform="scale({radius})"/>
+    {@timeline.movement(@view, @tracks[marble])}
     </g>
 
     """
@@ -160,15 +177,24 @@ fn Scene.name_label(self, edit board: Board, marble: Size) -> Html {
 
 fn Scene.knock_label(self, edit board: Board, index: Size) -> Html {
   knock = @attempt.run.knocks[index]
-  (from, to) = (@view.pixel(knock.striker_roll.from), @view.pixel(knock.struck_roll.from))
-  point = from + (to - from).normalize_or_zero() * @radius(knock.striker)
+  point = @contact_point(knock)
   spot = board.place(point, 14.0, vec2(badge_radius, badge_radius) + 1.0) else return ""
   """
-    <path d="M{pair(point)} {pair(spot)}" stroke="#ffd866"/>
+    <g>{@timeline.reveal_at(knock.time)}<path d="M{pair(point)} {pair(spot)}" stroke="#ffd866"/>
     <circle transform="translate({pair(point)})" r="2.2" fill="#ffd866"/>
-    {badge(index + 1, spot)}
+    {badge(index + 1, spot)}</g>
 
     """
+}
+
+fn Scene.contact_point(self, knock: Knock) -> Vector {
+  (from, to) = (@view.pixel(knock.striker_roll.from), @view.pixel(knock.struck_roll.from))
+  from + (to - from).normalize_or_zero() * @radius(knock.striker)
+}
+
+fn Scene.flash(self, knock: Knock) -> Html {
+  place = pair(@contact_point(knock))
+  "<use href='#spark' transform='translate({place})' opacity='0'>{@timeline.flash_at(knock.time)}</use>\n"
 }
 
 // A knock's number looks the same in the picture and in the account.
@@ -187,7 +213,7 @@ fn Scene.legend(self) -> Html {
     <text x="41" y="4">must leave</text>
     <g transform="translate(134,0)" fill="none" stroke-width="1.5">{goal_mark(:stay, 2.5)}</g>
     <text x="149" y="4">must stay</text>
-    <text x="{side - 18.0}" y="4" text-anchor="end">ring {2.0 * @attempt.layout.ring_radius} mm across</text>
+    <text x="{side - 18.0}" y="4" text-anchor="end">ring {2.0 * @attempt.layout.ring_radius} mm across · replay {@timeline.slowdown}× slower</text>
     </g>
     """
 }
