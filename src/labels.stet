@@ -37,7 +37,7 @@ pub fn Board.place(edit self, anchor: Vector, gap: F64, reach: Vector) -> Vector
       center = anchor + direction * (gap + further + direction.abs().dot(reach))
       area = Area { center, reach }
       if area.is_in_picture() and not @taken.any(other => other.overlaps(area)) {
-        spots.push((further + 20.0 * F64(@lines_across(area)), center))
+        spots.push((further + @clutter(area, anchor), center))
       }
     }
   }
@@ -45,6 +45,13 @@ pub fn Board.place(edit self, anchor: Vector, gap: F64, reach: Vector) -> Vector
   (_, center) = try spots.min_by(spot => spot.0)
   @reserve(center, reach)
   center
+}
+
+// A label that's close to something else might be taken for that thing's.
+fn Board.clutter(self, area: Area, anchor: Vector) -> F64 {
+  surroundings = Area { ..area, reach: area.reach + 10.0 }
+  neighbors = @taken.count(other => other.center != anchor and other.overlaps(surroundings))
+  20.0 * F64(@lines_across(area)) + 5.0 * F64(neighbors)
 }
 
 // A label is wider than it's tall, so it's treated as three discs in a row.
@@ -75,4 +82,11 @@ test "a label keeps off a trail" {
   board.add_line(vec2(300.0, 300.0), vec2(600.0, 300.0))
   expect board.place(vec2(300.0, 300.0), 10.0, vec2(8.0, 8.0)) is some(center)
     and (center.y - 300.0).abs() >= 10.0
+}
+
+test "a label isn't put between two marbles if it can go above or below" {
+  var board = Board()
+  for x in [255.0, 300.0, 345.0] { board.reserve(vec2(x, 300.0), vec2(10.0, 10.0)) }
+  expect board.place(vec2(300.0, 300.0), 12.0, vec2(9.0, 7.0)) is some(center)
+    and (center.x - 300.0).abs() < 17.0
 }

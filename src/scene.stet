@@ -169,8 +169,18 @@ fn Scene.name_label(self, edit board: Board, marble: Size) -> Html {
   name = @attempt.layout.marbles[marble].name
   reach = vec2(text_width(name, name_size) / 2.0 + 1.0, 7.0)
   spot = board.place(@start(marble), @radius(marble) + 6.0, reach) else return ""
+
+  // A name that a crowd pushed away is tied to its marble by a line.
+  nearest = @start(marble).max(spot - reach).min(spot + reach)
+  is_far = (nearest - @start(marble)).length() > @radius(marble) + 17.0
+  tie: Html = if is_far {
+    "<path d='M{pair(@start(marble))} {pair(nearest)}' stroke='{chalk}' opacity='0.5'/>"
+  } else {
+    ""
+  }
+
   """
-    <text transform="translate({pair(spot)})" y="4" font-size="{name_size}" text-anchor="middle" fill="{chalk}" opacity="0.85">{name}</text>
+    {tie}<text transform="translate({pair(spot)})" y="4" font-size="{name_size}" text-anchor="middle" fill="{chalk}" opacity="0.85">{name}</text>
 
     """
 }

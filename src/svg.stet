@@ -1,5 +1,5 @@
 // Small things that the picture and the card's text both need.
-import ./layout { Layout, shooter }
+import ./layout { Layout, Marble, shooter }
 import ./motion { Vector }
 
 // A hundredth of a pixel is finer than anyone can see.
@@ -42,11 +42,15 @@ table Glass | color: Str {
 // The first of the colors above are the ones that are bright enough to hand out.
 const bright_colors = 10
 
-// A marble that's named for a color has it. Otherwise the shooter is white.
+// A marble that's named for a color has it, and no other marble is handed that color. The shooter
+// is white unless it's named for another.
 pub fn color_of(layout: Layout, marble: Size) -> Str {
-  if Glass.from_name(layout.marbles[marble].name.lower_ascii()) is some(glass) {
-    return glass.color
-  }
+  if named_glass(layout.marbles[marble]) is some(glass) { return glass.color }
+  if marble == shooter { return Glass.white.color }
 
-  if marble == shooter { Glass.white.color } else { Glass.all[(marble - 1) % bright_colors].color }
+  named = layout.marbles.filter_map(each => named_glass(each))
+  spare = Glass.all[..bright_colors].filter(glass => not named.has(glass))
+  if spare.is_empty() { Glass.gray.color } else { spare[(marble - 1) % spare.size].color }
 }
+
+fn named_glass(marble: Marble) -> Glass? { Glass.from_name(marble.name.lower_ascii()) }
