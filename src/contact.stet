@@ -23,7 +23,10 @@ pub fn first_contact(first: Roll, second: Roll, reach: F64, now: F64) -> F64? {
   ] {
     if not (to > from) { continue }
     offset = Offset(first, second, from)
-    if offset.contact_within(reach, from, to, 3) is some(time) { return time }
+    if offset.may_close_to(reach, to) and offset.contact_within(reach, from, to, 3) is some(time) {
+      return time
+    }
+
     from = to
   }
 
@@ -46,6 +49,17 @@ fn Offset.new(first: Roll, second: Roll, time: F64) -> Offset {
     velocity: second.velocity_at(time) - first.velocity_at(time),
     acceleration: second.acceleration_at(time) - first.acceleration_at(time),
   }
+}
+
+// A quick test that settles most pairs in a crowd that's scattering. The marbles are at least as
+// far apart as they are along the line that first joined them, and that distance is only a
+// quadratic.
+fn Offset.may_close_to(self, reach: F64, until: F64) -> Bool {
+  gap = @position.length()
+  (speed, acceleration) = (@velocity.dot(@position) / gap, @acceleration.dot(@position) / gap)
+  var elapsed = until - @start_time
+  if acceleration > 0.0 { elapsed = (-speed / acceleration).clamp(0.0, elapsed) }
+  gap + (speed + 0.5 * acceleration * elapsed) * elapsed < reach - graze
 }
 
 // Returns the squared distance for order 0, and its derivatives for orders 1 to 3. Working from the
