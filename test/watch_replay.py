@@ -1,0 +1,93 @@
+#!/usr/bin/env python3
+"""Plays the built program's cards as an SVG viewer would, and checks what a person would see."""
+import bisect
+import itertools
+import math
+import os
+import pathlib
+import re
+import subprocess
+import xml.etree.ElementTree as ElementTree
+
+SVG = "{http://www.w3.org/2000/svg}"
+EXAMPLES = pathlib.Path(__file__).resolve().parent.parent / "examples"
+ROUNDING = 0.05  # Pixels.
+
+
+def numbers(text):
+    return [float(number) for number in re.findall(r"-?[\d.]+", text)]
+
+
+class Marble:
+    def __init__(self, group):
+        self.radius = float(group.find(SVG + "circle").get("r"))
+        self.times, self.places = [0, 1], [numbers(group.get("transform"))] * 2
+        self.splines = [[1 / 3, 1 / 3, 2 / 3, 2 / 3]]
+        animation = group.find(SVG + "animateTransform")
+        if animation is not None:
+            self.times = numbers(animation.get("keyTimes"))
+            self.places = [numbers(value) for value in animation.get("values").split(";")]
+            self.splines = [numbers(value) for value in animation.get("keySplines").split(";")]
+
+        # A viewer ignores an animation that breaks any of these.
+        assert self.times[0] == 0 and self.times[-1] == 1 and self.times == sorted(self.times)
+        assert len(self.times) == len(self.places) == len(self.splines) + 1
+        assert all(0 <= number <= 1 for spline in self.splines for number in spline)
+
+    def place_at(self, time):
+        index = bisect.bisect_right(self.times, time) - 1
+        t = (time - self.times[index]) / (self.times[index + 1] - self.times[index])
+        _, first, _, second = self.splines[index]
+        progress = 3 * (1 - t) * t * ((1 - t) * first + t * second) + t**3
+        return [a + (b - a) * progress for a, b in zip(self.places[index], self.places[index + 1])]
+
+
+def watch(layout, *options):
+    """Returns whether the card calls its shot successful."""
+    command = [os.environ["PROGRAM"], str(layout), "card.svg", *options]
+    run = subprocess.run(command, capture_output=True, encoding="utf-8")
+    assert run.returncode in (0, 1), run.stderr
+    card = ElementTree.parse("card.svg").getroot()
+    groups = list(card.iter(SVG + "g"))
+    marbles = [Marble(group) for group in groups if group.find(SVG + "use[@href='#glass']") is not None]
+
+    for frame in range(400):
+        shown = [(marble.place_at(frame / 400), marble.radius) for marble in marbles]
+        visible = [each for each in shown if all(0 < axis < 700 for axis in each[0])]
+        for (a, a_radius), (b, b_radius) in itertools.combinations(visible, 2):
+            assert math.dist(a, b) > a_radius + b_radius - ROUNDING, f"overlap in frame {frame}"
+
+    texts = [text.text for text in card.iter(SVG + "text")]
+    knocks = re.findall(r"^(\d+)\. ([\d.]+) s: (.*) at ", run.stdout, re.MULTILINE)
+    assert [int(number) for number, _, _ in knocks] == list(range(1, len(knocks) + 1))
+    assert [time for _, time, _ in knocks] == sorted((time for _, time, _ in knocks), key=float)
+    assert [event for _, _, event in knocks] == [text for text in texts if " hits " in text]
+
+    # The verdict has to agree with the last frame. These layouts list the shooter first.
+    lines = [line.split() for line in pathlib.Path(layout).read_text().splitlines() if line]
+    names = [words[1] for words in lines if words[0] in ("shooter", "marble")]
+    ring = next(group for group in groups if group.find(SVG + "circle[@stroke='url(#chalk)']") is not None)
+    center, ring_radius = numbers(ring.get("transform")), float(ring[0].get("r"))
+
+    def is_as_asked(goal, name):
+        marble = marbles[names.index(name)]
+        past_line = math.dist(marble.places[-1], center) - ring_radius
+        return past_line > marble.radius if goal == "out" else past_line < -marble.radius
+
+    goals = [(words[0], name) for words in lines if words[0] in ("out", "stay") for name in words[1:]]
+    succeeds = all(is_as_asked(goal, name) for goal, name in goals)
+    assert succeeds == ("Successful shot" in texts) == (run.returncode == 0)
+    return succeeds
+
+
+for example in sorted(EXAMPLES.glob("*.txt")):
+    assert watch(example)
+assert not watch(EXAMPLES / "ringer.txt", "--aim", "30", "--speed", "10")
+
+# A rack of 105 touching marbles, at speeds up to the fastest that a layout may ask for.
+rack = ["ring 600", "shooter taw 0 -320 25", "speed 5 10", "out m13_0 m13_13"]
+for row in range(14):
+    for column in range(row + 1):
+        rack.append(f"marble m{row}_{column} {16 * column - 8 * row} {8 * math.sqrt(3) * row - 60}")
+pathlib.Path("rack.txt").write_text("\n".join(rack))
+assert watch("rack.txt", "--samples", "20")
