@@ -13,3 +13,28 @@
 4. Of the shots that were compared, I get the one that most often survives being slightly misjudged,
    and never a miss if a success was found.
 5. The aim and strength on the card are exactly those of the shot that it replays and describes.
+
+## Other rules
+- If no sample succeeds, the card shows the one whose marbles ended the least total distance from their
+  goals, and says that it fails. That doesn't mean that no shot exists.
+- The search has no randomness, so the same layout and options give the same card. It tries only aims
+  that point at a marble, in hundredths of a degree, and speeds in whole mm/s. `--aim` and `--speed` are
+  rounded to those, and needn't be within the layout's `speed` line.
+- At most one success for every 20 samples is compared for steadiness, spread evenly over them all.
+- The 63 misjudged tries include the intended shot, and have more small slips than large ones. A tie goes
+  to the shot that best survives twice the wobble, and then to the gentlest.
+- The shooter may be named in `out` or `stay`, but some other marble has to be a target. A target
+  other than the shooter can't start outside the ring. A protected marble can, and must be knocked in.
+- The ground goes on past the chalk, so a marble that has left the ring can still knock or be knocked.
+- Knocks at the same instant, as in a row of touching marbles, are played one pair at a time, and each is
+  listed. The same two marbles can knock again in that instant if a third has hit one of them.
+- Marbles always part at 1 mm/s or more after a knock, and a graze under 0.000001 mm deep isn't a knock.
+- In the account, the marble that "hits" is the one that was moving faster toward the other, and the
+  speed is how fast they were closing.
+- The replay loops, pauses at the first ten moments that have knocks, and ends when every marble has
+  stopped or rolled out of the picture.
+- In a crowd, a name or a knock's number that has no room is left out of the picture. The account is
+  always complete.
+- A marble that's named for a common color is drawn in it.
+- A comment in a layout begins at a `#` that starts a line or stands alone.
+- An existing card is replaced, but never the layout itself.
