@@ -52,8 +52,8 @@ and hopping aren't modeled, so try a card on real ground before you hand it out.
 - Knocks are recorded in time order, and the account has as many entries as there are knocks.
 - The run that a card is made from is the simulation of that card's shot, from its layout.
 - If any sampled shot succeeds, the search returns a success.
-- Of the successes that are compared, none survives more of the 63 misjudged tries than the one
-  that's picked. Which are compared, and how the tries are spread, is only tested.
+- When successes are compared, none survives more of the misjudged tries than the winner. Which are
+  compared, how the tries are made and counted, and that the winner reaches the card, is only tested.
 
 **Checked on every run,** for the card's shot, by code that's separate from the collision solver. If the
 check fails, the program stops and saves no card.
