@@ -70,8 +70,12 @@ pub fn endings(attempt: Attempt) -> List<Ending> {
     place = final_place(attempt.layout, attempt.run, index)
     clearance = (rest.length() - attempt.layout.ring_radius).abs() - marble.radius
     amount = if clearance < 1.0 { "just" } else { "{clearance.to_fixed(0)} mm" }
+
+    // A marble in a touching row can pass a knock on without moving.
+    is_untouched =
+      rest == marble.start and not attempt.run.knocks.any(knock => knock.involves(index))
     text = match place {
-      :inside if rest == marble.start => "{marble.name} stays inside, untouched"
+      :inside if is_untouched => "{marble.name} stays inside, untouched"
       :inside => "{marble.name} ends {amount} inside the line"
       :outside => "{marble.name} ends {amount} outside the line"
       :on_the_line => "{marble.name} ends on the line"

@@ -29,3 +29,15 @@ test "left and right are the player's" {
   expect aim_hint(Attempt(layout, Shot { aim: 35900, speed: 900 })) == "3.8 mm left of red's center"
   expect aim_hint(Attempt(layout, Shot { aim: 9000, speed: 900 })) == "at no marble in reach"
 }
+
+test "a marble that passes a knock on without moving isn't called untouched" {
+  layout = ring_with("marble a 0 0\nmarble b 0 16\nmarble c 90 0\nout b\nstay a c\nbounce 1")
+  attempt = Attempt(layout, Shot { aim: 0, speed: 1000 })
+  expect attempt.run.last_rolls[1].resting_place() == layout.marbles[1].start
+  expect endings(attempt).map(ending => ending.text) == [
+    "taw ends 176 mm inside the line",
+    "a ends 192 mm inside the line",
+    "b ends 453 mm outside the line",
+    "c stays inside, untouched",
+  ]
+}

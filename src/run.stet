@@ -12,6 +12,8 @@ pub data Knock {
   struck_roll: Roll,
 }
 
+pub fn Knock.involves(self, marble: Size) -> Bool { @striker == marble or @struck == marble }
+
 pub type Run {
   pub readonly first_rolls: List<Roll>,
   pub readonly last_rolls: List<Roll>,
