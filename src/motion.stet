@@ -1,5 +1,7 @@
 // How one marble moves between knocks: in a straight line, losing speed at a steady rate until it
 // stops. Lengths are in millimeters and times in seconds, here and in the rest of the program.
+part motion_laws
+
 import vectors { Vec2, vec2 }
 
 pub type Vector = Vec2<F64>
