@@ -15,8 +15,26 @@ type Forecast { time: F64, first: Size, second: Size }
 
 fn Forecast.involves(self, marble: Size) -> Bool { @first == marble or @second == marble }
 
+// True if each marble begins where the layout puts it, and only the shooter is moving.
+pub spec fn is_set_up(layout: Layout, velocity: Vector, rolls: [Roll]) -> Bool {
+  rolls.size == layout.marbles.size and every i, roll in rolls {
+    identical((roll.start_time, roll.from), (0.0, layout.marbles[i].start))
+      and identical(roll.braking, layout.braking())
+      and if i == shooter {
+        identical((roll.heading, roll.speed), (velocity.normalize_or_zero(), velocity.length()))
+      } else {
+        roll.speed == 0.0
+      }
+  }
+}
+
 // `velocity` is the shooter's, as it leaves the hand.
 pub fn play(layout: Layout, velocity: Vector) -> Run {
+  claim is_set_up(layout, velocity, result.first_rolls)
+
+  // Each marble's path is unbroken, from the layout through its knocks to its last roll.
+  claim every i, knock in result.knocks { knock.follows(result.rolls_before(i)) }
+
   var rolls =
     layout.marbles.map(marble => Roll(0.0, marble.start, vec2(0.0, 0.0), layout.braking()))
   rolls[shooter] = Roll(0.0, layout.marbles[shooter].start, velocity, layout.braking())
@@ -25,6 +43,9 @@ pub fn play(layout: Layout, velocity: Vector) -> Run {
   add_forecasts(edit forecasts, layout, run, shooter, shooter)
   while earliest(forecasts) is some(next) {
     invariant every forecast in forecasts { forecast.time >= run.now() }
+    invariant every forecast in forecasts { forecast.first != forecast.second }
+    invariant identical(run.first_rolls, rolls)
+    invariant every i, knock in run.knocks { knock.follows(run.rolls_before(i)) }
 
     run.record(collide(layout, run.last_rolls, next))
     forecasts.retain(other => not other.involves(next.first) and not other.involves(next.second))
@@ -56,6 +77,9 @@ fn add_forecasts(
 
 // The marbles push each other along the line of their centers, and keep their total momentum.
 fn collide(layout: Layout, rolls: [Roll], forecast: Forecast) -> Knock {
+  claim identical(result.time, forecast.time)
+  claim if forecast.first != forecast.second { result.follows(rolls) }
+
   Forecast { time, first, second } = forecast
   line = rolls[second].position_at(time) - rolls[first].position_at(time)
   drift = rolls[first].velocity_at(time) + rolls[second].velocity_at(time)

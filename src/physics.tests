@@ -64,3 +64,17 @@ test "each knock keeps momentum, and adds no energy beyond the least parting spe
 
   expect rolls == run.last_rolls
 }
+
+test "a marble's rolls lead from its place in the layout to its last roll" (seed: u32) {
+  var rng = random.new(seed)
+  layout = crowd(edit rng)
+  run = play(layout, heading(rng.normal() * 8.0) * 2000.0)
+  for index, marble in layout.marbles {
+    rolls = run.rolls_of(index)
+    expect rolls.size == 1 + run.knocks.count(knock => knock.involves(index))
+    expect rolls[0].from == marble.start and rolls.last() == run.last_rolls[index]
+    for i in 1..rolls.size {
+      expect rolls[i].from == rolls[i - 1].position_at(rolls[i].start_time)
+    }
+  }
+}
