@@ -1,9 +1,12 @@
 // Plays a shot out, going straight from each knock to the next.
+part forecast_proofs
+
 import vectors { vec2 }
 import ./contact { first_contact }
 import ./layout { Layout, shooter }
 import ./motion { Roll, Vector }
 import ./run { Knock, Run }
+import ./schedule { is_due, meeting, none_meet_before }
 
 // Two marbles always part at least this fast, in millimeters a second. Without it, one that
 // friction presses against another, or one in a tight cluster, would knock infinitely often in a
@@ -35,6 +38,14 @@ pub fn play(layout: Layout, velocity: Vector) -> Run {
   // Each marble's path is unbroken, from the layout through its knocks to its last roll.
   claim every i, knock in result.knocks { knock.follows(result.rolls_before(i)) }
 
+  // Each knock is the very next contact of any two marbles, and none is left after the last.
+  claim every i, knock in result.knocks { is_due(layout, result.rolls_before(i), knock) }
+  claim every i, knock in result.knocks {
+    none_meet_before(layout, result.rolls_before(i), knock.time)
+  }
+
+  claim none_meet_before(layout, result.last_rolls, none)
+
   var rolls =
     layout.marbles.map(marble => Roll(0.0, marble.start, vec2(0.0, 0.0), layout.braking()))
   rolls[shooter] = Roll(0.0, layout.marbles[shooter].start, velocity, layout.braking())
@@ -43,16 +54,27 @@ pub fn play(layout: Layout, velocity: Vector) -> Run {
   add_forecasts(edit forecasts, layout, run, shooter, shooter)
   while earliest(forecasts) is some(next) {
     invariant every forecast in forecasts { forecast.time >= run.now() }
-    invariant every forecast in forecasts { forecast.first != forecast.second }
+    invariant every roll in run.last_rolls { roll.start_time <= run.now() }
+    invariant are_current(layout, run.last_rolls, forecasts)
+    invariant are_complete(layout, run.last_rolls, forecasts)
     invariant identical(run.first_rolls, rolls)
     invariant every i, knock in run.knocks { knock.follows(run.rolls_before(i)) }
+    invariant every i, knock in run.knocks { is_due(layout, run.rolls_before(i), knock) }
+    invariant every i, knock in run.knocks {
+      none_meet_before(layout, run.rolls_before(i), knock.time)
+    }
 
+    spec old_rolls = run.last_rolls
+    spec old_forecasts = forecasts
+    proof nothing_is_sooner(layout, old_rolls, old_forecasts, next.time)
     run.record(collide(layout, run.last_rolls, next))
     forecasts.retain(other => not other.involves(next.first) and not other.involves(next.second))
     add_forecasts(edit forecasts, layout, run, next.first, next.first)
     add_forecasts(edit forecasts, layout, run, next.second, next.first)
+    proof renewing_two_is_enough(layout, old_rolls, old_forecasts, run.last_rolls, forecasts, next)
   }
 
+  proof nothing_is_sooner(layout, run.last_rolls, forecasts, none)
   run
 }
 
@@ -66,6 +88,25 @@ fn add_forecasts(
   marble: Size,
   skipped: Size,
 ) {
+  proved require marble < run.last_rolls.size and run.last_rolls.size == layout.marbles.size
+  proved require identical(run.last_rolls[marble].start_time, run.now())
+
+  claim every forecast in old forecasts { has_pair(forecasts, forecast.first, forecast.second) }
+
+  claim if are_current(layout, run.last_rolls, old forecasts) {
+    are_current(layout, run.last_rolls, forecasts)
+  }
+
+  claim if every forecast in old forecasts { forecast.time >= run.now() } {
+    every forecast in forecasts { forecast.time >= run.now() }
+  }
+
+  claim every other in 0..run.last_rolls.size {
+    other == marble
+      or other == skipped
+      or foresees(layout, run.last_rolls, forecasts, marble, other)
+  }
+
   for other, roll in run.last_rolls {
     if other == marble or other == skipped { continue }
     reach = layout.marbles[marble].radius + layout.marbles[other].radius
@@ -78,6 +119,7 @@ fn add_forecasts(
 // The marbles push each other along the line of their centers, and keep their total momentum.
 fn collide(layout: Layout, rolls: [Roll], forecast: Forecast) -> Knock {
   claim identical(result.time, forecast.time)
+  claim result.involves(forecast.first) and result.involves(forecast.second)
   claim if forecast.first != forecast.second { result.follows(rolls) }
 
   Forecast { time, first, second } = forecast

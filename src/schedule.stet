@@ -1,0 +1,44 @@
+// What it means for a run to play every contact that the solver finds, and no others. These are
+// for claims, and speak only of rolls, however the simulation keeps track of what's to come.
+import ./contact { first_contact }
+import ./layout { Layout }
+import ./motion { Roll }
+import ./run { Knock }
+
+// Returns when the solver says that `marble` meets `other`, looking from the start of its roll.
+pub spec fn meeting(layout: Layout, rolls: [Roll], marble: Int, other: Int) -> F64? {
+  if not (0 <= marble < rolls.size and 0 <= other < rolls.size) { return none }
+  if rolls.size != layout.marbles.size { return none }
+  reach = layout.marbles[marble].radius + layout.marbles[other].radius
+  first_contact(rolls[marble], rolls[other], reach, rolls[marble].start_time)
+}
+
+// True if the knock comes just when the solver says that its two marbles meet.
+pub spec fn is_due(layout: Layout, rolls: [Roll], knock: Knock) -> Bool {
+  meeting(layout, rolls, knock.striker, knock.struck) == knock.time
+    or meeting(layout, rolls, knock.struck, knock.striker) == knock.time
+}
+
+// True if no two marbles on these rolls meet before `until`, or ever if that's none. Each pair is
+// followed from the start of its later roll.
+pub spec fn none_meet_before(layout: Layout, rolls: [Roll], until: F64?) -> Bool {
+  every a in 0..rolls.size {
+    every b in 0..rolls.size {
+      a == b
+        or (rolls[a].speed == 0.0 and rolls[b].speed == 0.0)
+        or misses(layout, rolls, a, b, until)
+        or misses(layout, rolls, b, a, until)
+    }
+  }
+}
+
+spec fn misses(layout: Layout, rolls: [Roll], marble: Int, other: Int, until: F64?) -> Bool {
+  require 0 <= marble < rolls.size, 0 <= other < rolls.size
+
+  rolls[marble].start_time >= rolls[other].start_time
+    and if meeting(layout, rolls, marble, other) is some(time) {
+      until is some(limit) and time >= limit
+    } else {
+      true
+    }
+}
