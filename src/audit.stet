@@ -1,7 +1,7 @@
 // A second opinion on a run, which uses none of the code that finds contacts. It follows the
 // marbles through the whole run, and not just at sampled moments.
 import vectors { vec2 }
-import ./layout { Layout }
+import ./layout { Layout, shooter }
 import ./motion { Roll, distance_to_segment }
 import ./run { Knock, Run }
 
@@ -11,9 +11,12 @@ const tolerance = 0.001
 // In millimeters a second. It's under the speed at which marbles part after a knock.
 const speed_tolerance = 0.1
 
-// True if no marbles ever overlap, and each knock is between two that touch and aren't yet parting.
-// So a knock that's left out fails as an overlap or a jump, and one that's repeated as parting.
+// True if the run leads from the layout to its last rolls, no marbles ever overlap, and each knock
+// sends apart two that touch and weren't yet parting. So a knock that's left out fails as an
+// overlap or a jump, and one that's repeated as parting.
 pub fn is_sound(layout: Layout, run: Run) -> Bool {
+  if not starts_as_laid_out(layout, run.first_rolls) { return false }
+
   var rolls = copy run.first_rolls
   for knock in run.knocks {
     if not is_real(layout, rolls, knock) { return false }
@@ -29,18 +32,32 @@ pub fn is_sound(layout: Layout, run: Run) -> Bool {
     if not stays_clear(layout, rolls, marble, end) { return false }
   }
 
-  true
+  rolls == run.last_rolls
+}
+
+fn starts_as_laid_out(layout: Layout, rolls: [Roll]) -> Bool {
+  rolls.map(roll => roll.from) == layout.marbles.map(marble => marble.start)
+    and rolls.all(roll => roll.start_time == 0.0)
+    and rolls[shooter + 1..].all(roll => roll.speed == 0.0)
 }
 
 fn is_real(layout: Layout, rolls: [Roll], knock: Knock) -> Bool {
   (striker, struck, time) = (rolls[knock.striker], rolls[knock.struck], knock.time)
-  line = struck.position_at(time) - striker.position_at(time)
+  gap = (struck.position_at(time) - striker.position_at(time)).length()
   reach = layout.marbles[knock.striker].radius + layout.marbles[knock.struck].radius
-  closing_speed = (striker.velocity_at(time) - struck.velocity_at(time)).dot(line) / reach
-  (line.length() - reach).abs() <= tolerance
-    and closing_speed > -speed_tolerance
+  before = closing_speed(striker, struck, time)
+  (gap - reach).abs() <= tolerance
+    and (striker.is_moving_at(time) or struck.is_moving_at(time))
+    and before > -speed_tolerance
+    and (knock.closing_speed - before).abs() <= speed_tolerance
+    and closing_speed(knock.striker_roll, knock.struck_roll, time) <= -speed_tolerance
     and carries_on(striker, knock.striker_roll, time)
     and carries_on(struck, knock.struck_roll, time)
+}
+
+fn closing_speed(first: Roll, second: Roll, time: F64) -> F64 {
+  line = second.position_at(time) - first.position_at(time)
+  (first.velocity_at(time) - second.velocity_at(time)).dot(line) / line.length()
 }
 
 fn carries_on(before: Roll, after: Roll, time: F64) -> Bool {
