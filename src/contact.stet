@@ -76,12 +76,21 @@ fn Offset.derivative(self, order: Int, time: F64) -> F64 {
   }
 }
 
+// True if the marbles overlap by more than a graze at `to`, and by more than they did at `from`.
+spec fn Offset.sinks_in(self, reach: F64, from: F64, to: F64) -> Bool {
+  @derivative(0, to) < (reach - graze) * (reach - graze)
+    and @derivative(0, to) < @derivative(0, from)
+}
+
 // Searches a span in which the derivative of this order changes sign at most once. On either side
 // of that change, the same is true of the derivative one order lower.
 fn Offset.contact_within(self, reach: F64, from: F64, to: F64, order: Int) -> F64? {
-  require from <= to
+  require from <= to, 0 <= order <= 3
 
-  claim if result is some(time) { time >= from }
+  claim if result is some(time) { from <= time <= to }
+
+  // The search never steps into an overlap, whether it stops at a contact or goes to the end.
+  claim if 5.0 <= reach <= 60.0 { not @sinks_in(reach, from, result else to) }
 
   if order == 0 { return @contact_while_monotonic(reach, from, to) }
   if (@derivative(order, from) < 0.0) == (@derivative(order, to) < 0.0) {
@@ -93,6 +102,9 @@ fn Offset.contact_within(self, reach: F64, from: F64, to: F64, order: Int) -> F6
 }
 
 fn Offset.contact_while_monotonic(self, reach: F64, from: F64, to: F64) -> F64? {
+  claim if 5.0 <= reach <= 60.0 { not @sinks_in(reach, from, result else to) }
+
+  prove if 5.0 <= reach <= 60.0 { (reach - graze) * (reach - graze) <= reach * reach }
   at_start = @derivative(0, from)
   at_end = @derivative(0, to)
   if at_end >= at_start or at_end >= (reach - graze) * (reach - graze) { return none }
@@ -104,11 +116,13 @@ fn Offset.crossing(self, order: Int, level: F64, from: F64, to: F64) -> F64 {
   require from <= to
 
   claim from <= result <= to
+  claim (@derivative(order, result) < level) == (@derivative(order, from) < level)
 
   starts_below = @derivative(order, from) < level
   var low = from, high = to
   loop {
     invariant from <= low <= high <= to
+    invariant (@derivative(order, low) < level) == starts_below
 
     middle = 0.5 * (low + high)
     if not (low < middle < high) { return low }

@@ -1,5 +1,6 @@
 import random
 import vectors { vec2 }
+import ./shot { heading }
 
 fn rolling(x: F64, y: F64, speed_x: F64, speed_y: F64) -> Roll {
   Roll(0.0, vec2(x, y), vec2(speed_x, speed_y), 500.0)
@@ -55,4 +56,33 @@ test "a contact is where small time steps first see one" (seed: u32) {
       expect (first.position_at(time) - second.position_at(time)).length() > 15.99999
     }
   }
+}
+
+// Random pairs seldom come within a hair of each other, so these are built to. They set off at
+// different times, and one may have stopped before the other gets there.
+test "two marbles that would pass a hair too close are stopped before they overlap" (seed: u32) {
+  var rng = random.new(seed)
+  for _ in 0..20 {
+    (reach, braking) = (5.0 + rng.float() * 55.0, [49.05, 588.6, 9810.0][rng.below(3)])
+    first = random_roll(edit rng, 0.0, braking)
+    aimed = random_roll(edit rng, rng.float() * 2.0 * first.stop_time(), braking)
+    passing = aimed.start_time + rng.float() * (aimed.stop_time() - aimed.start_time)
+    side =
+      (aimed.velocity_at(passing) - first.velocity_at(passing)).normalize_or_zero().perpendicular()
+    place = first.position_at(passing) + side * (reach - 1e-5)
+    second = Roll { ..aimed, from: place - aimed.position_at(passing) }
+    now = second.start_time
+    if (first.position_at(now) - second.from).length() < reach { continue }
+
+    for (a, b) in [(first, second), (second, first)] {
+      time = first_contact(a, b, reach, now) else panic("they meet")
+      expect now <= time <= passing
+      expect (a.position_at(time) - b.position_at(time)).length().is_near(reach, 2e-6)
+    }
+  }
+}
+
+fn random_roll(edit rng: random.Rng, start_time: F64, braking: F64) -> Roll {
+  speed = 10.0 * F64(2000).pow(rng.float())
+  Roll(start_time, vec2(0.0, 0.0), heading(rng.float() * 360.0) * speed, braking)
 }
