@@ -30,6 +30,8 @@ pub fn strength_hint(attempt: Attempt) -> Text {
 }
 
 pub fn survival(attempt: Attempt) -> Text {
+  claim result == "Works in {attempt.misjudged.count_of(true)} of {attempt.misjudged.size} tries"
+
   "Works in {attempt.misjudged.count(works => works)} of {attempt.misjudged.size} tries"
 }
 

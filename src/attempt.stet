@@ -20,6 +20,7 @@ pub fn Attempt.new(layout: Layout, shot: Shot) -> Attempt {
   claim identical(result.layout, layout) and result.shot == shot
   claim identical(result.run, play(layout, shot.velocity()))
   claim is_sound(layout, result.run)
+  claim result.misjudged == misjudged_outcomes(layout, shot)
 
   run = play(layout, shot.velocity())
   if not is_sound(layout, run) {

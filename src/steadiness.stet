@@ -1,6 +1,7 @@
 // How well a shot survives being misjudged.
-import ./judge { is_success }
+import ./judge { all_goals_met, is_success }
 import ./layout { Layout }
+import ./motion { Vector }
 import ./physics { play }
 import ./shot { Shot, heading }
 
@@ -9,24 +10,32 @@ pub const aim_steps = 4
 pub const speed_steps = 3
 pub const columns = 2 * aim_steps + 1
 pub const rows = 2 * speed_steps + 1
+const tries = rows * columns
 
 // Returns whether each shot of the grid succeeds, in rows from the hardest to the softest, each
 // from left to right. The largest slips are `scale` times the layout's wobble.
 pub fn misjudged_outcomes(layout: Layout, shot: Shot, scale: F64 = 1.0) -> List<Bool> {
-  var outcomes = List<Bool>()
-  for harder in reverse -speed_steps..=speed_steps {
-    percent = scale * layout.speed_wobble * slip(harder, speed_steps)
-    for rightward in -aim_steps..=aim_steps {
-      // The rows are staggered, so that every shot has its own aim. Otherwise a hairline of success
-      // that happened to lie along a column would count seven times.
-      aim_slip = slip(rightward * rows + harder, aim_steps * rows + speed_steps)
-      degrees = shot.degrees() + scale * layout.aim_wobble * aim_slip
-      velocity = heading(degrees) * (F64(shot.speed) * (1.0 + percent / 100.0))
-      outcomes.push(is_success(layout, play(layout, velocity)))
-    }
+  claim result.size == 63
+  claim every index, works in result {
+    works == all_goals_met(layout, play(layout, misjudged_velocity(layout, shot, scale, index)))
   }
 
-  outcomes
+  List.filled_by(tries, index => {
+    is_success(layout, play(layout, misjudged_velocity(layout, shot, scale, index)))
+  })
+}
+
+fn misjudged_velocity(layout: Layout, shot: Shot, scale: F64, index: Int) -> Vector {
+  require 0 <= index < tries
+
+  (harder, rightward) = (speed_steps - index / columns, index % columns - aim_steps)
+  percent = scale * layout.speed_wobble * slip(harder, speed_steps)
+
+  // The rows are staggered, so that every shot has its own aim. Otherwise a hairline of success
+  // that happened to lie along a column would count seven times.
+  aim_slip = slip(rightward * rows + harder, aim_steps * rows + speed_steps)
+  degrees = shot.degrees() + scale * layout.aim_wobble * aim_slip
+  heading(degrees) * (F64(shot.speed) * (1.0 + percent / 100.0))
 }
 
 // Spreads steps over -1 to 1, closest together near 0, since small slips are the commonest. That
@@ -36,5 +45,7 @@ fn slip(step: Int, steps: Int) -> F64 {
 }
 
 pub fn survivals(layout: Layout, shot: Shot, scale: F64 = 1.0) -> Int {
+  claim result == misjudged_outcomes(layout, shot, scale).count_of(true)
+
   misjudged_outcomes(layout, shot, scale).count(works => works)
 }
