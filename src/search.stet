@@ -1,6 +1,6 @@
 // Samples aims and strengths, and picks the success that best survives being misjudged.
 import parallel
-import ./judge { is_success, shortfall }
+import ./judge { all_goals_met, is_success, shortfall }
 import ./layout { Layout, shooter }
 import ./physics { play }
 import ./shot { Aim, Shot, full_turn, heading }
@@ -16,17 +16,21 @@ pub data Found { shot: Shot, successes: Int }
 
 // Returns the nearest miss if no sample succeeds.
 pub fn best_shot(layout: Layout, samples: SampleCount) -> Found {
-  choose(layout, sample_shots(layout, samples))
-}
+  spec sampled = sample_shots(layout, samples)
+  spec working = sampled.filter(shot => works(layout, shot))
+  claim sampled.size == samples and result.successes == working.size
+  claim sampled.has(result.shot)
 
-fn works(layout: Layout, shot: Shot) -> Bool { is_success(layout, play(layout, shot.velocity())) }
+  // A miss is never chosen over a success, or passed off as one.
+  claim sampled.any(shot => works(layout, shot)) == works(layout, result.shot)
+  claim (result.successes > 0) == works(layout, result.shot)
 
-fn choose(layout: Layout, shots: [Shot]) -> Found {
-  require not shots.is_empty()
+  // One success is compared for every 20 samples, and none of those is steadier than the result.
+  claim every shot in working.first_items(samples.ceil_div(20)) {
+    survivals(layout, shot) <= survivals(layout, result.shot)
+  }
 
-  // A miss is never chosen over a success.
-  claim if shots.any(shot => works(layout, shot)) { works(layout, result.shot) }
-
+  shots = sample_shots(layout, samples)
   successes = parallel.filter(shots, shot => works(layout, shot))
   if successes.is_empty() {
     return Found { shot: nearest_miss(layout, shots), successes: 0 }
@@ -36,7 +40,15 @@ fn choose(layout: Layout, shots: [Shot]) -> Found {
   Found { shot: steadiest(layout, compared), successes: successes.size }
 }
 
+fn works(layout: Layout, shot: Shot) -> Bool {
+  claim result == all_goals_met(layout, play(layout, shot.velocity()))
+
+  is_success(layout, play(layout, shot.velocity()))
+}
+
 fn nearest_miss(layout: Layout, shots: [Shot]) -> Shot {
+  claim shots.has(result)
+
   shortfalls = parallel.map(shots, shot => shortfall(layout, play(layout, shot.velocity())))
   shots[shortfalls.find_min_by(distance => distance) else panic("there's at least one shot")]
 }
@@ -78,6 +90,9 @@ const aim_stride = 0.7548776662466927
 const speed_stride = 0.5698402909980532
 
 fn sample_shots(layout: Layout, count: SampleCount) -> List<Shot> {
+  claim result.size == count
+  claim every shot in result { layout.slowest <= shot.speed <= layout.fastest }
+
   aims = aims_at_marbles(layout)
   speed_count = layout.fastest - layout.slowest + 1
   List.filled_by(count, i => Shot {

@@ -45,3 +45,36 @@ test "if nothing works, the nearest miss is returned" {
   expect found.successes == 0 and not works(layout, found.shot)
   expect found.shot.speed > 640
 }
+
+// This ranks the successes by one sort, where the search narrows them down in rounds.
+test "the search agrees with a plain ranking of its samples" {
+  layout = ring_with(
+    each(
+      "marble red 0 0\nout red",
+      "marble red 0 0\nout red\nwobble 3 30",
+      "marble blue 0 0\nmarble red 10 60\nout red\nstay blue",
+    )
+  )
+  samples = each(19, 101)
+  successes = sample_shots(layout, samples).filter(shot => works(layout, shot))
+  ranked = successes.first_items((samples + 19) / 20).sorted_by(shot => {
+    (-survivals(layout, shot), -survivals(layout, shot, 2.0), Int(shot.speed))
+  })
+
+  expect best_shot(layout, samples) == Found { shot: ranked[0], successes: successes.size }
+}
+
+test "a tie goes to the shot that best survives twice the wobble, before the gentlest" {
+  layout = ring_with("marble red 0 0\nout red")
+  (gentle, steady) = (Shot { aim: 0, speed: 820 }, Shot { aim: 0, speed: 1200 })
+  expect survivals(layout, gentle) == survivals(layout, steady)
+  expect steadiest(layout, [gentle, steady]) == steady
+}
+
+test "the nearest miss is the sample that falls least short" {
+  layout = ring_with("marble red 0 0\nmarble blue 0 -150\nout red blue\nspeed 0.2 0.6")
+  short_by = sample_shots(layout, 100).map(shot => shortfall(layout, play(layout, shot.velocity())))
+  found = best_shot(layout, 100)
+  expect found.successes == 0
+  expect shortfall(layout, play(layout, found.shot.velocity())) == short_by.min()
+}
