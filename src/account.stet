@@ -43,7 +43,13 @@ pub data Entry { time: Text, event: Text, speed: Text }
 
 // Returns an entry for each knock, in the run's order.
 pub fn entries(attempt: Attempt) -> List<Entry> {
+  spec marbles = attempt.layout.marbles
   claim result.size == attempt.run.knocks.size
+  claim every i, knock in attempt.run.knocks {
+    result[i].time == "{knock.time.to_fixed(3)} s"
+      and result[i].event == "{marbles[knock.striker].name} hits {marbles[knock.struck].name}"
+      and result[i].speed == "{(knock.closing_speed.abs() / 1000.0).to_fixed(3)} m/s"
+  }
 
   attempt.run.knocks.map(knock => entry(attempt, knock))
 }
@@ -64,8 +70,15 @@ pub data Ending { text: Text, is_as_asked: Bool? }
 
 // Says where each marble ends, if it has a goal or it moved.
 pub fn endings(attempt: Attempt) -> List<Ending> {
+  // The verdict is a failure just when the account says which marble spoiled it.
+  claim result.any(ending => ending.is_as_asked == false) == not attempt.is_success
+
   var found = List<Ending>()
   for index, marble in attempt.layout.marbles {
+    invariant found.any(ending => ending.is_as_asked == false) == any i in 0..index {
+      not meets_goal(attempt.layout.marbles[i], final_place(attempt.layout, attempt.run, i))
+    }
+
     rest = attempt.run.last_rolls[index].resting_place()
     if marble.goal is :free and rest == marble.start { continue }
 
@@ -92,6 +105,13 @@ pub fn endings(attempt: Attempt) -> List<Ending> {
 
 // The whole account, for a terminal.
 pub fn report(attempt: Attempt) -> List<Text> {
+  // After the four lines about the shot, line N is knock N. Only the endings follow them.
+  claim result.size == 4 + attempt.run.knocks.size + endings(attempt).size
+  claim result[0] == "{verdict(attempt)}."
+  claim every i, told in entries(attempt) {
+    result[4 + i] == "{i + 1}. {told.time}: {told.event} at {told.speed}"
+  }
+
   var lines: List<Text> = [
     "{verdict(attempt)}.",
     "Aim {bearing(attempt)}: {aim_hint(attempt)}.",

@@ -41,3 +41,13 @@ test "a marble that passes a knock on without moving isn't called untouched" {
     "c stays inside, untouched",
   ]
 }
+
+test "a chain is told knock by knock, each with its own marbles, time and speed" {
+  // Each knock passes on 95% of the speed, and rolling d mm takes 1177.2 d from the speed's square.
+  layout = ring_with("marble far 0 100\nmarble near 0 0\nmarble middle 0 50\nout far")
+  expect report(Attempt(layout, Shot { aim: 0, speed: 1000 }))[4..7] == [
+    "1. 0.218 s: taw hits near at 0.872 m/s",
+    "2. 0.260 s: near hits middle at 0.804 m/s",
+    "3. 0.305 s: middle hits far at 0.737 m/s",
+  ]
+}

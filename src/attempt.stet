@@ -14,6 +14,7 @@ pub type Attempt {
   pub readonly is_success: Bool,
   pub readonly misjudged: List<Bool>,
 }
+  claim @run.last_rolls.size == @layout.marbles.size
   claim @is_success == all_goals_met(@layout, @run)
 
 pub fn Attempt.new(layout: Layout, shot: Shot) -> Attempt {
