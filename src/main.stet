@@ -5,9 +5,12 @@ import printf
 import system
 import ./account
 import ./attempt { Attempt }
+import ./audit { is_sound }
 import ./card
+import ./judge { all_goals_met }
 import ./layout { Layout }
 import ./layout_file { Mistake }
+import ./physics { play }
 import ./search { SampleCount }
 import ./shot { Shot }
 
@@ -59,6 +62,20 @@ fn check_card_path(options: Options) {
 
 // Returns the shot, and a line that says where it came from.
 fn pick_shot(options: Options, layout: Layout) -> (Shot, Text) {
+  claim if options.aim is some(degrees) and options.speed is some(speed) {
+    result.0 == Shot.nearest(degrees, speed)
+  }
+
+  claim if options.aim is none and search.best_shot(layout, options.samples) returns best {
+    result.0 == best.shot
+      and result.1
+        == if best.successes == 0 {
+          "None of {options.samples.with_commas()} sampled shots worked. This came nearest."
+        } else {
+          "{best.successes.with_commas()} of {options.samples.with_commas()} sampled shots worked."
+        }
+  }
+
   if options.aim is some(degrees) and options.speed is some(speed) {
     return (Shot.nearest(degrees, speed), "The shot was given, not searched for.")
   }
@@ -72,7 +89,48 @@ fn pick_shot(options: Options, layout: Layout) -> (Shot, Text) {
   (found.shot, "{found.successes.with_commas()} of {tried} sampled shots worked.")
 }
 
+// Prints each line once and in order, and nothing else.
+fn print_account(origin: Str, lines: [Text]) {
+  claim io.printed()
+    == "{origin}\n".bytes + lines.flat_map(line => "{printf.replace_control_chars(line)}\n".bytes)
+
+  Console.print(origin)
+  for line in lines { Console.print(printf.replace_control_chars(line)) }
+}
+
 fn run(options: Options) -> Exit {
+  // The card is of the shot that was picked for the layout that was read, and it passed the audit.
+  claim before card.draw(drawn, caption) {
+    any read_layout(_) returned given {
+      identical(drawn.layout, given) and (drawn.shot, caption) == pick_shot(options, given)
+    }
+  }
+
+  claim before card.draw(drawn, _) {
+    identical(drawn.run, play(drawn.layout, drawn.shot.velocity()))
+      and is_sound(drawn.layout, drawn.run)
+  }
+
+  claim before io.save(_, contents) {
+    any card.draw(_, _) returned svg { contents == svg.bytes }
+  }
+
+  claim if succeeds { io.save returned _ }
+
+  // What's printed, and the exit code, are about that same shot.
+  claim before print_account(heading, lines) {
+    any card.draw(drawn, caption) returned _ {
+      heading == caption and lines == account.report(drawn)
+    }
+  }
+
+  claim if succeeds { print_account.calls.size == 1 and card.draw.calls.size == 1 }
+  claim if succeeds {
+    any card.draw(drawn, _) returned _ {
+      (result is :success) == all_goals_met(drawn.layout, drawn.run)
+    }
+  }
+
   layout = read_layout(options.layout)
   check_card_path(options)
   (shot, origin) = pick_shot(options, layout)
@@ -81,8 +139,7 @@ fn run(options: Options) -> Exit {
     fail Failure { exit: :lost_output, message: e.unquoted() }
   }
 
-  Console.print(origin)
-  for line in account.report(attempt) { Console.print(printf.replace_control_chars(line)) }
+  print_account(origin, account.report(attempt))
   if attempt.is_success { :success } else { :no_success }
 }
 

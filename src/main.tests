@@ -1,5 +1,5 @@
 // These tests run the real main on a simulated machine.
-import server/scenarios { CommandResult, read_file, run_command }
+import server/scenarios { CommandResult, read_file, run_command, write_file }
 
 const one_target = "ring 400\nshooter taw 0 -220\nmarble red 0 0\nout red\n"
 const too_weak: Text = one_target + "speed 0.2 0.6\n"
@@ -34,6 +34,18 @@ test "a search that finds nothing says so, and exits with 1" with scenarios {
     expect result.stdout.lines()[..2]
       == ["None of 200 sampled shots worked. This came nearest.", "This shot fails."]
     expect read_file("card.svg") is some(saved) and saved.contains("This shot fails")
+  })
+}
+
+test "the count of samples that worked is printed, and is on the card" with scenarios {
+  with_tool(() => {
+    // At this speed even a thin cut works, but the first sample only grazes the target's edge.
+    write_file("fast", one_target + "speed 10 10\n")
+    expect run_command("fast card.svg --aim 4.17 --speed 10").exit_code == 1
+
+    counted = "6 of 7 sampled shots worked."
+    expect run_command("fast card.svg --samples 7").stdout.lines()[0] == counted
+    expect read_file("card.svg") is some(saved) and saved.contains(">{counted}<")
   })
 }
 
