@@ -54,8 +54,28 @@ fn Line.marble(self) -> Marble {
   Marble { ..marble, radius: Quantity.size.parse(size) / 2.0 }
 }
 
+// True if no two marbles share a name, which the account couldn't tell apart, or begin overlapping.
+spec fn are_distinct(marbles: [Marble]) -> Bool {
+  every j in 0..marbles.size {
+    every i in 0..j {
+      marbles[i].name != marbles[j].name and not overlap(marbles[i], marbles[j])
+    }
+  }
+}
+
+spec fn overlap(a: Marble, b: Marble) -> Bool {
+  (a.start - b.start).length() < a.radius + b.radius - 1e-9
+}
+
 // Lines may come in any order.
 pub fn parse(text: Str) -> Layout {
+  claim if succeeds { are_distinct(result.marbles) }
+
+  // With no target, any shot would be a success.
+  claim if succeeds {
+    any i in shooter + 1..result.marbles.size { result.marbles[i].goal is :leave }
+  }
+
   lines = split_lines(text)
   ring_line = lines.first_where(line => line.keyword is :ring) else fail missing(:ring)
   shooter_line = lines.first_where(line => line.keyword is :shooter) else fail missing(:shooter)
@@ -69,6 +89,8 @@ pub fn parse(text: Str) -> Layout {
 
   // A goal may name a marble that's further down, so goals go last.
   for line in lines.sorted_by(line => line.keyword is :out | :stay) {
+    invariant are_distinct(layout.marbles)
+
     on_line(line, () => apply(edit layout, line))
   }
 
@@ -114,6 +136,8 @@ fn split_lines(text: Str) -> List<Line> {
 }
 
 fn apply(edit layout: Layout, line: Line) {
+  claim if are_distinct(old layout.marbles) { are_distinct(layout.marbles) }
+
   match (line.keyword, line.words[..]) {
     (:ring | :shooter, _) => {}  // The layout began with these.
     (:title, [_, ..]) => layout.title = line.words.join(" ")
@@ -139,6 +163,8 @@ fn apply(edit layout: Layout, line: Line) {
 }
 
 fn add_marble(edit layout: Layout, take marble: Marble) {
+  claim if are_distinct(old layout.marbles) { are_distinct(layout.marbles) }
+
   for other in layout.marbles {
     if other.name == marble.name {
       fail Mistake { message: "two marbles are named {marble.name}" }
@@ -153,6 +179,8 @@ fn add_marble(edit layout: Layout, take marble: Marble) {
 }
 
 fn set_goal(edit layout: Layout, name: Str, goal: Goal) {
+  claim if are_distinct(old layout.marbles) { are_distinct(layout.marbles) }
+
   index = layout.marbles.find_where(marble => marble.name == name)
     else fail Mistake { message: "no marble is named {name}" }
 

@@ -1,3 +1,5 @@
+import random
+
 const smallest = "ring 400\nshooter taw 0 -220\nmarble red 10 20\nout red\n"
 
 test "reads every kind of line, in any order" {
@@ -33,6 +35,29 @@ test "reads every kind of line, in any order" {
     aim_wobble: 2.0,
     speed_wobble: 5.0,
   }
+}
+
+// The verdict is only as good as the goals, so a goal that's dropped would make a false success.
+test "each marble keeps its place, its size and its goal" (goals: [Goal; 6], seed: u32) {
+  var rng = random.new(seed), marbles = List<Marble>()
+  var lines: List<Text> = ["ring 2000", "marble target 0 -90", "out target"]
+  for i, goal in goals {
+    start = vec2(70.0 * F64(i), rng.float() * 100.0)
+    marble = Marble { name: "m{i}", start, radius: 2.5 + rng.float() * 27.5, goal }
+    keyword = if i == shooter { "shooter" } else { "marble" }
+    lines.push("{keyword} {marble.name} {start.x} {start.y} {2.0 * marble.radius}")
+    marbles.push(marble)
+  }
+
+  for (keyword, goal) in [("out", Goal.leave), ("stay", Goal.stay)] {
+    names = marbles.filter(marble => marble.goal == goal).map(marble => marble.name)
+    for some_names in names.chunks(2) { lines.push("{keyword} {some_names.join(" ")}") }
+  }
+
+  rng.shuffle(edit lines)
+  layout = parse(lines.join("\n"))
+  expect layout.marbles[shooter] == marbles[shooter]
+  expect layout.marbles.sorted_by(marble => marble.name[..])[..6] == marbles
 }
 
 test "marbles may touch" {
