@@ -42,6 +42,42 @@ class Marble:
         return [a + (b - a) * progress for a, b in zip(self.places[index], self.places[index + 1])]
 
 
+def lit_at(element):
+    """Returns when in the replay an element first lights up."""
+    return numbers(element.find(SVG + "animate").get("keyTimes"))[1]
+
+
+def check_knocks(card, printed, marbles):
+    """Row N of the card is line N of the account. It lights up as its two marbles touch in the
+    replay, and so do a spark and any number N at the place where they touch."""
+    groups = list(card.iter(SVG + "g"))
+    rows = [group for group in groups if group.find(SVG + "rect[@fill='#ffe7a0']") is not None]
+    sparks = card.findall(f".//{SVG}use[@href='#spark']")
+    labels = {
+        group.find(f".//{SVG}text").text: group
+        for group in groups
+        if group.find(SVG + "path[@stroke='#ffd866']") is not None
+    }
+    assert len(rows) == len(sparks) == len(printed)
+
+    for row, spark, (number, time, event, speed) in zip(rows, sparks, printed):
+        assert [text.text for text in row.iter(SVG + "text")] == [number, event, time, speed]
+        moment, point = lit_at(row[0]), numbers(spark.get("transform"))
+        assert lit_at(spark) == moment
+        pair = [marbles[name] for name in event.split(" hits ")]
+        places = [marble.place_at(moment) for marble in pair]
+        assert abs(math.dist(*places) - sum(marble.radius for marble in pair)) < ROUNDING, event
+        for marble, place in zip(pair, places):
+            assert abs(math.dist(place, point) - marble.radius) < ROUNDING, event
+
+        if number in labels:
+            label = labels.pop(number)
+            assert lit_at(label) == moment
+            assert numbers(label.find(SVG + "circle").get("transform")) == point
+
+    assert not labels
+
+
 def watch(layout, *options):
     """Returns whether the card calls its shot successful."""
     command = [os.environ["PROGRAM"], str(layout), "card.svg", *options]
@@ -58,17 +94,26 @@ def watch(layout, *options):
             assert math.dist(a, b) > a_radius + b_radius - ROUNDING, f"overlap in frame {frame}"
 
     texts = [text.text for text in card.iter(SVG + "text")]
-    knocks = re.findall(r"^(\d+)\. ([\d.]+) s: (.*) at ", run.stdout, re.MULTILINE)
-    assert [int(number) for number, _, _ in knocks] == list(range(1, len(knocks) + 1))
-    assert [time for _, time, _ in knocks] == sorted((time for _, time, _ in knocks), key=float)
-    assert [event for _, _, event in knocks] == [text for text in texts if " hits " in text]
+    knocks = re.findall(r"^(\d+)\. ([\d.]+ s): (.*) at (.*)$", run.stdout, re.MULTILINE)
+    assert [int(number) for number, _, _, _ in knocks] == list(range(1, len(knocks) + 1))
+    times = [numbers(time) for _, time, _, _ in knocks]
+    assert times == sorted(times)
+    assert [event for _, _, event, _ in knocks] == [text for text in texts if " hits " in text]
 
-    # The verdict has to agree with the last frame. These layouts list the shooter first.
+    # These layouts list the shooter first.
     lines = [line.split() for line in pathlib.Path(layout).read_text().splitlines() if line]
     names = [words[1] for words in lines if words[0] in ("shooter", "marble")]
     ring = next(group for group in groups if group.find(SVG + "circle[@stroke='url(#chalk)']") is not None)
     center, ring_radius = numbers(ring.get("transform")), float(ring[0].get("r"))
+    check_knocks(card, knocks, dict(zip(names, marbles)))
 
+    # The first frame has to be the layout.
+    scale = 2 * ring_radius / next(float(words[1]) for words in lines if words[0] == "ring")
+    for marble, words in zip(marbles, (words for words in lines if words[0] in ("shooter", "marble"))):
+        start = [center[0] + scale * float(words[2]), center[1] - scale * float(words[3])]
+        assert math.dist(marble.place_at(0), start) < ROUNDING, words[1]
+
+    # The verdict has to agree with the last frame.
     def is_as_asked(goal, name):
         marble = marbles[names.index(name)]
         past_line = math.dist(marble.places[-1], center) - ring_radius
