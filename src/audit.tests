@@ -20,6 +20,11 @@ test "a run fails if a marble passes through another, even by a hair at great sp
   expect not is_sound(layout, with_knocks(run, []))
 }
 
+test "a run fails if two marbles overlap by just over a thousandth of a millimeter" {
+  layout = ring_with("marble red 15.9989 0\nout red")
+  expect not is_sound(layout, with_knocks(play(layout, vec2(0.0, 1500.0)), []))
+}
+
 test "a run fails if a knock is repeated, left out or made up" {
   layout = ring_with("marble a 3 0\nmarble b 20 100\nout b")
   run = play(layout, vec2(0.0, 1500.0))

@@ -19,6 +19,14 @@ test "a full hit passes the speed on, as the textbook says" {
   expect knock.striker_roll.speed.is_near(0.05 * arriving, 1e-9)
 }
 
+test "a marble of twice the size weighs eight times as much" {
+  layout = ring_with("marble big 0 0 32\nout big\nbounce 1")
+  [knock] = play(layout, vec2(0.0, 1000.0)).knocks else panic("one knock")
+  expect knock.struck_roll.velocity_at(knock.time).y.is_near(knock.closing_speed * 2.0 / 9.0, 1e-9)
+  expect knock.striker_roll.velocity_at(knock.time).y
+    .is_near(knock.closing_speed * -7.0 / 9.0, 1e-9)
+}
+
 test "equal, perfectly bouncy marbles leave a cut at right angles" {
   layout = ring_with("marble red 8 0\nout red\nbounce 1")
   [knock] = play(layout, vec2(0.0, 1000.0)).knocks else panic("one knock")
@@ -76,5 +84,29 @@ test "a marble's rolls lead from its place in the layout to its last roll" (seed
     for i in 1..rolls.size {
       expect rolls[i].from == rolls[i - 1].position_at(rolls[i].start_time)
     }
+  }
+}
+
+test "the faster marble is the striker, and the two part as the bounce says" (seed: u32) {
+  var rng = random.new(seed)
+  layout = crowd(edit rng)
+  run = play(layout, heading(rng.normal() * 8.0) * (rng.float() * 10000.0))
+  var rolls = copy run.first_rolls
+  for knock in run.knocks {
+    line = (knock.struck_roll.from - knock.striker_roll.from).normalize_or_zero()
+    [striker, struck, striker_after, struck_after] = [
+      rolls[knock.striker],
+      rolls[knock.struck],
+      knock.striker_roll,
+      knock.struck_roll,
+    ].map(roll => roll.velocity_at(knock.time).dot(line)) else panic("four rolls")
+    expect striker >= -struck - 1e-9
+    expect knock.closing_speed.is_near(striker - struck, 1e-9)
+    expect (struck_after - striker_after).is_near(
+      max(layout.bounce * (striker - struck), 1.0),
+      1e-9,
+    )
+    rolls[knock.striker] = knock.striker_roll
+    rolls[knock.struck] = knock.struck_roll
   }
 }

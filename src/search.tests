@@ -10,6 +10,16 @@ test "the samples reach both edges of a marble and both ends of the speeds, and 
   expect speeds.min() == 1000 and speeds.max() == 1100
 }
 
+test "each part of the aims is sampled with each part of the speeds" {
+  layout = ring_with("marble red 220 -220\nmarble near 0 0\nout near\nspeed 1 1.999")
+  var counts = Map<(Bool, Int), Int>()
+  for shot in sample_shots(layout, 1000) {
+    counts.increment((8000 < shot.aim < 10_000, shot.speed / 200))
+  }
+
+  expect counts.size == 10 and counts.all((_, count) => 90 <= count <= 110)
+}
+
 test "a small, distant marble can be aimed at" {
   layout = layout_file.parse(
     "ring 50\nshooter taw -10000 -10000 5\nmarble red 0 0 5\nmarble far 10000 -10000 5\nout red"
