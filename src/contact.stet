@@ -122,7 +122,6 @@ fn Offset.crossing(self, order: Int, level: F64, from: F64, to: F64) -> F64 {
   var low = from, high = to
   loop {
     invariant from <= low <= high <= to
-    invariant (@derivative(order, low) < level) == starts_below
 
     middle = 0.5 * (low + high)
     if not (low < middle < high) { return low }

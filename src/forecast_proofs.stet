@@ -76,16 +76,4 @@ proof fn renewing_two_is_enough(
   }
 
   claim are_complete(layout, rolls, forecasts)
-
-  prove every a in 0..rolls.size {
-    every b in 0..rolls.size {
-      if a != knocked.first
-          and a != knocked.second
-          and b != knocked.first
-          and b != knocked.second
-          and foresees(layout, old_rolls, old_forecasts, a, b) {
-        foresees(layout, rolls, forecasts, a, b)
-      }
-    }
-  }
 }

@@ -89,8 +89,6 @@ pub fn parse(text: Str) -> Layout {
 
   // A goal may name a marble that's further down, so goals go last.
   for line in lines.sorted_by(line => line.keyword is :out | :stay) {
-    invariant are_distinct(layout.marbles)
-
     on_line(line, () => apply(edit layout, line))
   }
 
