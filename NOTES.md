@@ -31,6 +31,7 @@
 - Marbles always part at 1 mm/s or more after a knock, and a graze under 0.000001 mm deep isn't a knock.
 - In the account, the marble that "hits" is the one that was moving faster toward the other, and the
   speed is how fast they were closing.
+- The account calls a marble untouched only if it was in no knock, even one that left it where it was.
 - The replay loops, pauses at the first ten moments that have knocks, and ends when every marble has
   stopped or rolled out of the picture.
 - In a crowd, a name or a knock's number that has no room is left out of the picture. The account is

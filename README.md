@@ -15,6 +15,8 @@ An aim is in degrees clockwise from the top of the card, and a speed is in m/s. 
 
 The examples take under a second. Marbles that touch knock many times, so with the default 20,000
 samples a packed rack of 15 takes about 15 seconds and one of 100 takes minutes. Lower `--samples` there.
+With little bounce, a small marble that's squeezed between much larger ones can rattle 100,000 times or
+more, and then even one shot can take over a minute.
 
 ## A layout
 
@@ -46,22 +48,47 @@ and hopping aren't modeled, so try a card on real ground before you hand it out.
 
 ## How sure it is
 
-**Proved**
-- The verdict is "Successful shot" exactly when every target's last roll ends wholly outside the ring
-  and every protected marble's wholly inside. The formula for where a roll ends is only tested.
-- Knocks are recorded in time order, and the account has as many entries as there are knocks.
-- The run that a card is made from is the simulation of that card's shot, from its layout.
-- If any sampled shot succeeds, the search returns a success.
-- When successes are compared, none survives more of the misjudged tries than the winner. Which are
-  compared, how the tries are made and counted, and that the winner reaches the card, is only tested.
+**Proved,** for every run that finishes. That a shot comes to rest is only tested.
+- *The layout.* Its marbles start clear of each other, to a billionth of a millimeter. Each has its own
+  name, and at least one is a target. That they're the ones in the file is only tested.
+- *Rolling.* A marble's position, velocity and resting place follow the laws of steady braking to within
+  0.00001 mm or mm/s, rounding included, and it never overshoots where it stops. That covers any allowed
+  friction, and rolls of up to 100 m/s that start in a shot's first hour and within 100 km. That a shot
+  stays inside those limits isn't proved.
+- *Paths.* In every shot that's tried, each marble starts where the layout puts it, and only the shooter
+  is moving. A marble changes course only at a recorded knock, and goes on from just where it had got to.
+  The verdict judges the end of that path.
+- *Knocks.* In every shot that's tried, knocks are recorded in time order, and each is the very next
+  contact that the collision solver finds among all the marbles. No pair is overlooked, and no contact is
+  left when the shot ends. The solver's search never stops at a time that its own measure calls a new
+  overlap, deeper than a graze. That it finds every contact isn't proved, so neither is all of "marbles
+  never pass through each other", or that a knock is never repeated. Both are checked, as below.
+- *The verdict.* It's "Successful shot" exactly when every target ends wholly outside the ring and every
+  protected marble wholly inside.
+- *The search.* It takes as many samples as you ask for, and the printed count is of those that succeed.
+  It returns a success if there is one. It compares the first successes, one for every 20 samples, and
+  none of those survives more of the 63 misjudged tries than the shot that it returns. The count of
+  those tries is right too. Where the samples and the tries are aimed is only tested.
+- *The account.* Line N tells knock N, with its two marbles, its time and its closing speed, and there
+  are as many of those lines as knocks. The saved card, the printed account and the choice between
+  success and miss for the exit code all come from one run: that of the shot that the search returned or
+  you gave, on the layout that was read. What the card makes of that run is only tested.
 
-**Checked on every run,** for the card's shot, by code that's separate from the collision solver. If the
-check fails, the program stops and saves no card.
+**Checked on every run,** for the card's shot alone, by code that's separate from the collision solver.
+If the check fails, the program stops and saves no card.
+- The run leads from the layout, through its knocks, to the rolls that the verdict judges.
 - No two marbles overlap by more than 0.001 mm at any moment.
-- Each knock is between marbles that touch and aren't already parting, so none is repeated or made up.
+- Each knock is between marbles that touch and aren't already parting, and at least one is moving. They
+  close at the speed that's recorded, and part afterward. So a knock can't be listed twice, or made up
+  between marbles that are apart or still.
 
 **Only tested**
-- Collision times against formulas and against small time steps, and that knocks keep momentum.
-- That the check above passes on random crowds and packed racks, and that every shot comes to rest.
-- Reading layouts, the account's wording, the drawing, and that the replay shows the simulated positions.
+- Collision times, against formulas, small time steps and pairs that are built to just clip each other.
+- What a knock does: momentum, energy, bounce, weight by volume, and which marble hits the other.
+- That the check above refuses spoiled runs, and passes on random crowds and packed racks. The distance
+  to a segment, which it shares with the solver, is tested by itself.
+- How ties between steady shots are broken, and which miss is the nearest.
+- Reading layouts, the rest of the account's wording, and the drawing.
+- That the replay shows the simulated positions, and that each row of the card matches its printed line
+  and lights up as its two marbles touch.
 - That the printed aim and strength give the same shot when they're typed back in.
