@@ -51,3 +51,14 @@ test "a chain is told knock by knock, each with its own marbles, time and speed"
     "3. 0.305 s: middle hits far at 0.737 m/s",
   ]
 }
+
+test "a shot at a triangle is told the same, whichever of its far corners is listed first" {
+  y = 8.0 * F64(3).sqrt()
+  (left, right) = ("marble left -8 {y}\n", "marble right 8 {y}\n")
+  [one, other] = [left + right, right + left].map(corners => {
+    layout = ring_with("marble apex 0 0\n{corners}out left\nstay right")
+    report(Attempt(layout, Shot { aim: 0, speed: 1000 })).sorted()
+  }) else panic("two accounts")
+
+  expect one == other
+}
