@@ -1,5 +1,5 @@
 import random
-import ./samples { crowd, ring_with }
+import ./samples { crowd, huddle, ring_with }
 import ./shot { heading }
 
 fn pairs(run: Run) -> List<(Int, Int)> { run.knocks.map(knock => (knock.striker, knock.struck)) }
@@ -109,4 +109,23 @@ test "the faster marble is the striker, and the two part as the bounce says" (se
     rolls[knock.striker] = knock.striker_roll
     rolls[knock.struck] = knock.struck_roll
   }
+}
+
+test "a shot plays the same, whatever the marbles' order and names" (seed: u32) {
+  var rng = random.new(seed)
+  layout = huddle(edit rng, [[8.0, 8.0], [8.0, 12.5]][rng.below(2)], 0.0)
+  var shuffled = copy layout
+  rng.shuffle(edit shuffled.marbles[shooter + 1..])
+  for i, edit marble in shuffled.marbles { marble.name = "m{i}" }
+
+  // A shot along a row or between two makes the closest ties.
+  for degrees in [30.0 * F64(rng.below(12)), rng.float() * 360.0] {
+    velocity = heading(degrees) * (10.0 + rng.float() * 3000.0)
+    expect courses(play(shuffled, velocity)) == courses(play(layout, velocity))
+  }
+}
+
+// Returns the two rolls that each knock starts, which say nothing of the marbles' order or names.
+fn courses(run: Run) -> List<(Roll, Roll)> {
+  run.knocks.map(knock => (knock.striker_roll, knock.struck_roll))
 }

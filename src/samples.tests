@@ -3,6 +3,7 @@ import random
 import vectors { vec2 }
 import ./layout { Layout, Marble }
 import ./layout_file
+import ./shot { heading }
 
 // Returns a 400 mm ring with the shooter, taw, just below it, and whatever `lines` adds.
 pub fn ring_with(lines: Str) -> Layout {
@@ -27,6 +28,30 @@ pub fn crowd(edit rng: random.Rng) -> Layout {
     }
   }
 
+  on_any_ground(edit rng, marbles)
+}
+
+// Returns up to 9 marbles with sizes from `radii`, in rows and racks. Each lies `gap` from an
+// earlier one, and the shooter is the first.
+pub fn huddle(edit rng: random.Rng, radii: [F64], gap: F64) -> Layout {
+  turn = [60.0, 90.0, 180.0][rng.below(3)]
+  var marbles = List<Marble>()
+  for number in 0..9 {
+    radius = radii[rng.below(radii.size)]
+    var start = vec2(0.0, 0.0)
+    if rng.choice(marbles) is some(neighbor) {
+      start = neighbor.start + heading(turn * F64(rng.below(6))) * (neighbor.radius + radius + gap)
+    }
+
+    if marbles.all(other => (other.start - start).length() > other.radius + radius - 1e-10) {
+      marbles.push(Marble { name: "m{number}", start, radius })
+    }
+  }
+
+  on_any_ground(edit rng, marbles)
+}
+
+fn on_any_ground(edit rng: random.Rng, take marbles: List<Marble>) -> Layout {
   Layout {
     ring_radius: 140.0,
     marbles,
