@@ -13,6 +13,7 @@
 4. Of the shots that were compared, I get the one that most often survives being slightly misjudged,
    and never a miss if a success was found.
 5. The aim and strength on the card are exactly those of the shot that it replays and describes.
+6. How a shot plays out doesn't depend on the order of the layout's lines, or on the marbles' names.
 
 ## Other rules
 - If no sample succeeds, the card shows the one whose marbles ended the least total distance from their
@@ -27,7 +28,8 @@
   other than the shooter can't start outside the ring. A protected marble can, and must be knocked in.
 - The ground goes on past the chalk, so a marble that has left the ring can still knock or be knocked.
 - Knocks at the same instant, as in a row of touching marbles, are played one pair at a time, and each is
-  listed. The same two marbles can knock again in that instant if a third has hit one of them.
+  listed. The pair that closes fastest goes first, and in a dead heat the leftmost, and then the lowest.
+  The same two marbles can knock again in that instant if a third has hit one of them.
 - Marbles always part at 1 mm/s or more after a knock, and a graze under 0.000001 mm deep isn't a knock.
 - In the account, the marble that "hits" is the one that was moving faster toward the other, and the
   speed is how fast they were closing.

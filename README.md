@@ -87,6 +87,7 @@ If the check fails, the program stops and saves no card.
 - What a knock does: momentum, energy, bounce, weight by volume, and which marble hits the other.
 - That the check above refuses spoiled runs, and passes on random crowds and packed racks. The distance
   to a segment, which it shares with the solver, is tested by itself.
+- That a shot plays the same in any order of the layout's lines, and which knock of an instant is first.
 - How ties between steady shots are broken, and which miss is the nearest.
 - Reading layouts, the rest of the account's wording, and the drawing.
 - That the replay shows the simulated positions, and that each row of the card matches its printed line

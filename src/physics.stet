@@ -52,7 +52,7 @@ pub fn play(layout: Layout, velocity: Vector) -> Run {
 
   var run = Run(rolls), forecasts = List<Forecast>()
   add_forecasts(edit forecasts, layout, run, shooter, shooter)
-  while earliest(forecasts) is some(next) {
+  while next_to_play(forecasts, run.last_rolls) is some(next) {
     invariant every forecast in forecasts { forecast.time >= run.now() }
     invariant every roll in run.last_rolls { roll.start_time <= run.now() }
     invariant are_current(layout, run.last_rolls, forecasts)
@@ -78,7 +78,32 @@ pub fn play(layout: Layout, velocity: Vector) -> Run {
   run
 }
 
-fn earliest(forecasts: [Forecast]) -> Forecast? { forecasts.min_by(forecast => forecast.time) }
+// Returns the earliest forecast. Which of several at one instant goes first changes the outcome, so
+// that's settled by the marbles themselves, and never by their order in the layout.
+fn next_to_play(forecasts: [Forecast], rolls: [Roll]) -> Forecast? {
+  proved require every forecast in forecasts { not forecast.time.is_nan() }
+
+  claim (result is none) == forecasts.is_empty()
+  claim if result is some(next) {
+    any forecast in forecasts { identical(forecast, next) }
+  }
+
+  claim if result is some(next) {
+    every forecast in forecasts { forecast.time >= next.time }
+  }
+
+  earliest = try forecasts.min_by(forecast => forecast.time)
+  forecasts.filter(other => other.time <= earliest.time).min_by(tied => tied.precedence(rolls))
+}
+
+// The pair that closes fastest goes first, as it would if each had a hair's gap to cross. If that's
+// a tie too, it's the pair that's furthest left, and then lowest.
+fn Forecast.precedence(self, rolls: [Roll]) -> (F64, F64, F64) {
+  (first, second) = (rolls[@first], rolls[@second])
+  (from, to) = (first.position_at(@time), second.position_at(@time))
+  parting = second.velocity_at(@time) - first.velocity_at(@time)
+  (parting.dot((to - from).normalize_or_zero()), from.x + to.x, from.y + to.y)
+}
 
 // Adds the next contact of `marble` with each other marble but `skipped`.
 fn add_forecasts(

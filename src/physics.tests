@@ -129,3 +129,13 @@ test "a shot plays the same, whatever the marbles' order and names" (seed: u32) 
 fn courses(run: Run) -> List<(Roll, Roll)> {
   run.knocks.map(knock => (knock.striker_roll, knock.struck_roll))
 }
+
+test "a marble that's driven into two first hits the one that it's heading for, gap or no gap" {
+  spread = 1.0 + each(0.0, 1e-4)
+  (x, y) = (8.0 * spread, 8.0 * F64(3).sqrt() * spread)
+  layout = ring_with("marble apex 0 0\nmarble left {-x} {y}\nmarble right {x} {y}\nout left")
+
+  // A hit on the apex's right side sends it left.
+  (degrees, first_hit) = each((0.5, 2), (-0.5, 3))
+  expect pairs(play(layout, heading(degrees) * 1000.0))[..2] == [(0, 1), (1, first_hit)]
+}
