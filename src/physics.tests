@@ -1,4 +1,5 @@
 import random
+import ./layout_file
 import ./samples { crowd, huddle, ring_with }
 import ./shot { heading }
 
@@ -138,4 +139,17 @@ test "a marble that's driven into two first hits the one that it's heading for, 
   // A hit on the apex's right side sends it left.
   (degrees, first_hit) = each((0.5, 2), (-0.5, 3))
   expect pairs(play(layout, heading(degrees) * 1000.0))[..2] == [(0, 1), (1, first_hit)]
+}
+
+test "a small marble that's tapped between two large ones stops as soon as it would in the open" {
+  layout = layout_file.parse("""
+    ring 400
+    friction 0.005
+    shooter taw 0 0 5
+    marble left -32.503 0 60
+    marble right 32.503 0 60
+    out right
+    """)
+  run = play(layout, vec2(10.0, 0.0))
+  expect run.now() <= run.first_rolls[shooter].stop_time()
 }
