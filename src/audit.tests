@@ -1,6 +1,6 @@
 import random
 import ./physics { play }
-import ./samples { crowd, ring_with }
+import ./samples { crowd, gentle_shot, ring_with, tight_huddle }
 import ./shot { heading }
 
 fn with_knocks(run: Run, knocks: [Knock]) -> Run {
@@ -131,6 +131,12 @@ test "every shot into a crowd is sound" (seed: u32) {
   for speed in [300.0, 1000.0, 3000.0, 15000.0] {
     expect is_sound(layout, play(layout, heading(rng.normal() * 8.0) * speed))
   }
+}
+
+test "every gentle shot in a tight huddle is sound" (seed: u32) {
+  var rng = random.new(seed)
+  layout = tight_huddle(edit rng)
+  expect is_sound(layout, play(layout, gentle_shot(edit rng)))
 }
 
 // Rounding is worst far from the center, and a misjudged try can be twice the fastest speed.

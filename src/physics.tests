@@ -1,6 +1,6 @@
 import random
 import ./layout_file
-import ./samples { crowd, huddle, ring_with }
+import ./samples { crowd, gentle_shot, huddle, ring_with, tight_huddle }
 import ./shot { heading }
 
 fn pairs(run: Run) -> List<(Int, Int)> { run.knocks.map(knock => (knock.striker, knock.struck)) }
@@ -53,10 +53,14 @@ test "a marble that was knocked aside isn't hit where it used to be going" {
   expect pairs(play(layout, vec2(0.0, 2000.0))) == [(0, 1)]
 }
 
-test "each knock keeps momentum, and adds no energy beyond the least parting speed's" (seed: u32) {
+test "each knock keeps momentum, and adds no energy" (seed: u32) {
   var rng = random.new(seed)
-  layout = crowd(edit rng)
-  run = play(layout, heading(rng.normal() * 8.0) * (rng.float() * 10000.0))
+  check_knocks_conserve(crowd(edit rng), heading(rng.normal() * 8.0) * (rng.float() * 10000.0))
+  check_knocks_conserve(tight_huddle(edit rng), gentle_shot(edit rng))
+}
+
+fn check_knocks_conserve(layout: Layout, velocity: Vector) {
+  run = play(layout, velocity)
   var rolls = copy run.first_rolls
   for knock in run.knocks {
     (a, b) = (layout.marbles[knock.striker].mass(), layout.marbles[knock.struck].mass())
@@ -66,12 +70,30 @@ test "each knock keeps momentum, and adds no energy beyond the least parting spe
     b_after = knock.struck_roll.velocity_at(knock.time)
     expect ((a_after - a_before) * a + (b_after - b_before) * b).length() < 1e-9 * (a + b)
     expect a * a_after.length_squared() + b * b_after.length_squared()
-      <= a * a_before.length_squared() + b * b_before.length_squared() + min(a, b) * 1.001
+      <= (a * a_before.length_squared() + b * b_before.length_squared()) * (1.0 + 1e-12)
     rolls[knock.striker] = knock.striker_roll
     rolls[knock.struck] = knock.struck_roll
   }
 
   expect rolls == run.last_rolls
+}
+
+// Friction takes energy in proportion to weight and distance, and only the hand puts any in.
+test "weight for weight, the marbles roll no further in all than the shooter would alone" (
+  seed: u32,
+) {
+  var rng = random.new(seed)
+  layout = tight_huddle(edit rng)
+  run = play(layout, gentle_shot(edit rng))
+  var spent = 0.0
+  for index, marble in layout.marbles {
+    rolls = run.rolls_of(index)
+    for i, roll in rolls {
+      spent += marble.mass() * roll.distance_at(rolls.get(i + 1)?.start_time else roll.stop_time())
+    }
+  }
+
+  expect spent <= layout.marbles[shooter].mass() * run.first_rolls[shooter].length() * (1.0 + 1e-9)
 }
 
 test "a marble's rolls lead from its place in the layout to its last roll" (seed: u32) {

@@ -3,6 +3,7 @@ import random
 import vectors { vec2 }
 import ./layout { Layout, Marble }
 import ./layout_file
+import ./motion { Vector }
 import ./shot { heading }
 
 // Returns a 400 mm ring with the shooter, taw, just below it, and whatever `lines` adds.
@@ -49,6 +50,17 @@ pub fn huddle(edit rng: random.Rng, radii: [F64], gap: F64) -> Layout {
   }
 
   on_any_ground(edit rng, marbles)
+}
+
+// Returns a huddle in which a small marble may be trapped, with little or no room to move.
+pub fn tight_huddle(edit rng: random.Rng) -> Layout {
+  huddle(edit rng, [2.5, 8.0, 30.0], [0.0, 1e-5, 3e-4, 3e-3][rng.below(4)])
+}
+
+// Returns a velocity that's slow enough to leave a huddle together.
+pub fn gentle_shot(edit rng: random.Rng) -> Vector {
+  degrees = if rng.chance(0.5) { 30.0 * F64(rng.below(12)) } else { rng.float() * 360.0 }
+  heading(degrees) * (5.0 + rng.float() * 25.0)
 }
 
 fn on_any_ground(edit rng: random.Rng, take marbles: List<Marble>) -> Layout {
