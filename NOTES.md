@@ -14,6 +14,7 @@
    and never a miss if a success was found.
 5. The aim and strength on the card are exactly those of the shot that it replays and describes.
 6. How a shot plays out doesn't depend on the order of the layout's lines, or on the marbles' names.
+7. No knock adds energy, so friction brings every marble to rest.
 
 ## Other rules
 - If no sample succeeds, the card shows the one whose marbles ended the least total distance from their
@@ -30,7 +31,8 @@
 - Knocks at the same instant, as in a row of touching marbles, are played one pair at a time, and each is
   listed. The pair that closes fastest goes first, and in a dead heat the leftmost, and then the lowest.
   The same two marbles can knock again in that instant if a third has hit one of them.
-- Marbles always part at 1 mm/s or more after a knock, and a graze under 0.000001 mm deep isn't a knock.
+- Whatever the bounce, marbles that close at 1 mm/s or more part at 1 mm/s or more, and in a gentler knock
+  they lose no energy. A graze under 0.000001 mm deep isn't a knock.
 - In the account, the marble that "hits" is the one that was moving faster toward the other, and the
   speed is how fast they were closing.
 - The account calls a marble untouched only if it was in no knock, even one that left it where it was.

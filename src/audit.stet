@@ -8,7 +8,7 @@ import ./run { Knock, Run }
 // In millimeters.
 const tolerance = 0.001
 
-// In millimeters a second. It's under the speed at which marbles part after a knock.
+// In millimeters a second.
 const speed_tolerance = 0.1
 
 // True if the run leads from the layout to its last rolls, no marbles ever overlap, and each knock
@@ -45,14 +45,20 @@ fn is_real(layout: Layout, rolls: [Roll], knock: Knock) -> Bool {
   (striker, struck, time) = (rolls[knock.striker], rolls[knock.struck], knock.time)
   gap = (struck.position_at(time) - striker.position_at(time)).length()
   reach = layout.marbles[knock.striker].radius + layout.marbles[knock.struck].radius
-  before = closing_speed(striker, struck, time)
   (gap - reach).abs() <= tolerance
     and (striker.is_moving_at(time) or struck.is_moving_at(time))
-    and before > -speed_tolerance
-    and (knock.closing_speed - before).abs() <= speed_tolerance
-    and closing_speed(knock.striker_roll, knock.struck_roll, time) <= -speed_tolerance
+    and not are_parting(striker, struck, time)
+    and (knock.closing_speed - closing_speed(striker, struck, time)).abs() <= speed_tolerance
+    and are_parting(knock.striker_roll, knock.struck_roll, time)
     and carries_on(striker, knock.striker_roll, time)
     and carries_on(struck, knock.struck_roll, time)
+}
+
+// True if they part by more than the tolerance, or by a tenth of their speed relative to each
+// other.
+fn are_parting(first: Roll, second: Roll, time: F64) -> Bool {
+  relative_speed = (first.velocity_at(time) - second.velocity_at(time)).length()
+  closing_speed(first, second, time) < -min(speed_tolerance, 0.1 * relative_speed)
 }
 
 fn closing_speed(first: Roll, second: Roll, time: F64) -> F64 {

@@ -96,6 +96,18 @@ test "a run fails if a knock leaves its marbles together, since it could then be
   expect not is_sound(layout, with_knocks(run, List.filled(each(1, 2), stuck)))
 }
 
+test "a run fails if a knock is repeated, however gentle it was" {
+  // The shooter would stop this far past the place where they touch.
+  layout = ring_with("marble red 0 0\nout red\nfriction 0.005")
+  speed = (2.0 * layout.braking() * (204.0 + each(1e-5, 1e-3, 0.1))).sqrt()
+  run = play(layout, vec2(0.0, speed))
+  [knock] = run.knocks else panic("one knock")
+  expect is_sound(layout, run)
+
+  again = Knock { ..knock, closing_speed: each(1.0, -1.0) * knock.closing_speed }
+  expect not is_sound(layout, with_knocks(run, [knock, again]))
+}
+
 test "a run fails if a knock has the wrong closing speed, or moves a marble or the clock" {
   layout = ring_with("marble red 0 0\nout red")
   run = play(layout, vec2(0.0, 1500.0))

@@ -8,9 +8,9 @@ import ./motion { Roll, Vector }
 import ./run { Knock, Run }
 import ./schedule { is_due, meeting, none_meet_before }
 
-// Two marbles always part at least this fast, in millimeters a second. Without it, one that
-// friction presses against another, or one in a tight cluster, would knock infinitely often in a
-// finite time.
+// Two marbles part this fast or faster, in millimeters a second, if they have the energy. Without
+// it, one that friction presses against another, or one in a tight cluster, would knock infinitely
+// often in a finite time.
 pub const least_parting_speed = 1.0
 
 // Two marbles will touch at this time, unless either is knocked first.
@@ -141,7 +141,7 @@ fn add_forecasts(
   }
 }
 
-// The marbles push each other along the line of their centers, and keep their total momentum.
+// The marbles push each other apart, and keep their total momentum.
 fn collide(layout: Layout, rolls: [Roll], forecast: Forecast) -> Knock {
   claim identical(result.time, forecast.time)
   claim result.involves(forecast.first) and result.involves(forecast.second)
@@ -154,8 +154,8 @@ fn collide(layout: Layout, rolls: [Roll], forecast: Forecast) -> Knock {
 
   (from, to) = (rolls[striker].position_at(time), rolls[struck].position_at(time))
   normal = (to - from).normalize() else panic("touching marbles have different centers")
-  closing_speed = (rolls[striker].velocity_at(time) - rolls[struck].velocity_at(time)).dot(normal)
-  change = normal * (closing_speed + max(layout.bounce * closing_speed, least_parting_speed))
+  approach = rolls[striker].velocity_at(time) - rolls[struck].velocity_at(time)
+  change = approach - rebound(approach, normal, layout.bounce)
 
   (striker_mass, struck_mass) = (layout.marbles[striker].mass(), layout.marbles[struck].mass())
   share = struck_mass / (striker_mass + struck_mass)
@@ -165,8 +165,16 @@ fn collide(layout: Layout, rolls: [Roll], forecast: Forecast) -> Knock {
     time,
     striker,
     struck,
-    closing_speed,
+    closing_speed: approach.dot(normal),
     striker_roll: Roll(time, from, striker_velocity, layout.braking()),
     struck_roll: Roll(time, to, struck_velocity, layout.braking()),
   }
+}
+
+// Returns the striker's velocity after a knock, given `approach` before it, both as seen from the
+// struck marble. It's never faster, so a knock adds no energy and friction can stop any rattle.
+fn rebound(approach: Vector, normal: Vector, bounce: F64) -> Vector {
+  closing_speed = approach.dot(normal)
+  wanted = approach - normal * (closing_speed + max(bounce * closing_speed, least_parting_speed))
+  wanted * min(approach.length() / wanted.length(), 1.0)
 }

@@ -125,10 +125,17 @@ test "the faster marble is the striker, and the two part as the bounce says" (se
     ].map(roll => roll.velocity_at(knock.time).dot(line)) else panic("four rolls")
     expect striker >= -struck - 1e-9
     expect knock.closing_speed.is_near(striker - struck, 1e-9)
-    expect (struck_after - striker_after).is_near(
-      max(layout.bounce * (striker - struck), 1.0),
-      1e-9,
-    )
+
+    // Marbles that close at under 1 mm/s keep their relative speed, and only turn it outward.
+    approach =
+      rolls[knock.striker].velocity_at(knock.time) - rolls[knock.struck].velocity_at(knock.time)
+    parting = if striker - struck >= 1.0 {
+      max(layout.bounce * (striker - struck), 1.0)
+    } else {
+      approach.length() / vec2(approach.cross(line), 1.0).length()
+    }
+
+    expect (struck_after - striker_after).is_near(parting, 1e-9)
     rolls[knock.striker] = knock.striker_roll
     rolls[knock.struck] = knock.struck_roll
   }
