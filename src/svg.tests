@@ -10,3 +10,8 @@ test "text shrinks only if it wouldn't fit" {
   expect size_to_fit("short", 14.0, 100.0) == 14.0
   expect size_to_fit("long".repeat(10), 14.0, 112.0) == 5.0
 }
+
+test "the shooter isn't white if another marble is named for that" {
+  layout = ring_with("marble white 0 0\nout white")
+  expect color_of(layout, shooter) != color_of(layout, 1)
+}
