@@ -1,3 +1,4 @@
+import random
 import ./samples { ring_with }
 
 test "only the marble that's named red is red" {
@@ -14,4 +15,20 @@ test "text shrinks only if it wouldn't fit" {
 test "the shooter isn't white if another marble is named for that" {
   layout = ring_with("marble white 0 0\nout white")
   expect color_of(layout, shooter) != color_of(layout, 1)
+}
+
+test "a color belongs to the marble that's named for it, and no other" (seed: u32) {
+  var rng = random.new(seed), lines = "marble plain 0 -100\nout plain\n"
+  share = rng.float()
+  for i, glass in Glass.all {
+    name = if rng.chance(share) { "{glass.name}" } else { "m{i}" }
+    lines.add("marble {name} {20 * i} 0\n")
+  }
+
+  layout = ring_with(lines)
+  colors = List.filled_by(layout.marbles.size, marble => "{color_of(layout, marble)}")
+  for i, marble in layout.marbles {
+    glass = Glass.from_name(marble.name) else continue
+    expect colors[i] == glass.color and colors.count(color => color == glass.color) == 1
+  }
 }
