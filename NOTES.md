@@ -40,6 +40,6 @@
   stopped or rolled out of the picture.
 - In a crowd, a name or a knock's number that has no room is left out of the picture. The account is
   always complete.
-- A marble that's named for a common color is drawn in it.
+- A marble that's named for a common color is drawn in it, and no other marble is handed that color.
 - A comment in a layout begins at a `#` that starts a line or stands alone.
 - An existing card is replaced, but never the layout itself.

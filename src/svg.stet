@@ -42,15 +42,21 @@ table Glass | color: Str {
 // The first of the colors above are the ones that are bright enough to hand out.
 const bright_colors = 10
 
+// For when a marble's color is taken. No name asks for this one.
+const sand = "#cbb88a"
+
 // A marble that's named for a color has it, and no other marble is handed that color. The shooter
-// is white unless it's named for another.
+// is white if it can be.
 pub fn color_of(layout: Layout, marble: Size) -> Str {
   if named_glass(layout.marbles[marble]) is some(glass) { return glass.color }
-  if marble == shooter { return Glass.white.color }
 
   named = layout.marbles.filter_map(each => named_glass(each))
+  if marble == shooter {
+    return if named.has(:white) { sand } else { Glass.white.color }
+  }
+
   spare = Glass.all[..bright_colors].filter(glass => not named.has(glass))
-  if spare.is_empty() { Glass.gray.color } else { spare[(marble - 1) % spare.size].color }
+  if spare.is_empty() { sand } else { spare[(marble - 1) % spare.size].color }
 }
 
 fn named_glass(marble: Marble) -> Glass? { Glass.from_name(marble.name.lower_ascii()) }
