@@ -81,12 +81,14 @@ fn steadiness_map(attempt: Attempt) -> Html {
     )
   }
 
+  (wobble, indent) = (account.wobble(attempt), 118.0)
+  wobble_size = size_to_fit(wobble, 11.5, panel_width + padding - indent)
   """
     <g transform="translate(5,244)">{dots}
     <circle cx="{aim_steps * pitch}" cy="{speed_steps * pitch}" r="5.8" fill="none" stroke="{ink}" stroke-width="1.4"/></g>
-    <g transform="translate(118,0)">{caption(0.0, 248.0, "IF IT'S MISJUDGED")}
+    <g transform="translate({indent},0)">{caption(0.0, 248.0, "IF IT'S MISJUDGED")}
     <text y="270" font-size="16" font-weight="bold">{account.survival(attempt)}</text>
-    <g font-size="11.5" fill="{faint}"><text y="292">{account.wobble(attempt)}</text>
+    <g font-size="11.5" fill="{faint}"><text y="292" font-size="{wobble_size}">{wobble}</text>
     <text y="309">across: left to right; up: harder</text></g></g>
     """
 }
