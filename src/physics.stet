@@ -31,12 +31,20 @@ pub spec fn is_set_up(layout: Layout, velocity: Vector, rolls: [Roll]) -> Bool {
   }
 }
 
+// True if both marbles go on from the knock with the layout's friction.
+spec fn keeps_friction(layout: Layout, knock: Knock) -> Bool {
+  identical(knock.striker_roll.braking, layout.braking())
+    and identical(knock.struck_roll.braking, layout.braking())
+}
+
 // `velocity` is the shooter's, as it leaves the hand.
 pub fn play(layout: Layout, velocity: Vector) -> Run {
   claim is_set_up(layout, velocity, result.first_rolls)
 
   // Each marble's path is unbroken, from the layout through its knocks to its last roll.
   claim every i, knock in result.knocks { knock.follows(result.rolls_before(i)) }
+
+  claim every knock in result.knocks { keeps_friction(layout, knock) }
 
   // Each knock is the very next contact of any two marbles, and none is left after the last.
   claim every i, knock in result.knocks { is_due(layout, result.rolls_before(i), knock) }
@@ -59,6 +67,7 @@ pub fn play(layout: Layout, velocity: Vector) -> Run {
     invariant are_complete(layout, run.last_rolls, forecasts)
     invariant identical(run.first_rolls, rolls)
     invariant every i, knock in run.knocks { knock.follows(run.rolls_before(i)) }
+    invariant every knock in run.knocks { keeps_friction(layout, knock) }
     invariant every i, knock in run.knocks { is_due(layout, run.rolls_before(i), knock) }
     invariant every i, knock in run.knocks {
       none_meet_before(layout, run.rolls_before(i), knock.time)
@@ -146,6 +155,7 @@ fn collide(layout: Layout, rolls: [Roll], forecast: Forecast) -> Knock {
   claim identical(result.time, forecast.time)
   claim result.involves(forecast.first) and result.involves(forecast.second)
   claim if forecast.first != forecast.second { result.follows(rolls) }
+  claim keeps_friction(layout, result)
 
   Forecast { time, first, second } = forecast
   line = rolls[second].position_at(time) - rolls[first].position_at(time)
