@@ -4,6 +4,15 @@
 - **Is a marble that stops on the chalk in or out?** The spec doesn't say, and clubs differ. Here it's
   neither: a target has to be wholly outside and a protected marble wholly inside, so a shot that's
   called successful is a success under any house rule.
+- **What should happen when a tiny marble is squeezed between much larger ones?** It passes the push on
+  in thousands of small knocks, and each is played and listed. With 5 mm among 60 mm, that can be over
+  a million, and a search of four marbles can take over a minute. Such a layout could be refused, or the
+  squeeze could be played as one push, but then the account wouldn't list each knock.
+- **Should the misjudged tries misplace the marbles too?** They vary only the aim and the strength. Where
+  marbles touch, a hair's gap changes the order of the knocks: one shot at a rack of 15 works in 63 of 63
+  tries, but on only 87 of 100 racks that were set with gaps of about 0.1 mm.
+- **Should the card be allowed to replace any file?** It replaces any but its own layout, so
+  `marbles examples/*.txt` saves a card over the second layout. It could refuse a file that isn't an SVG.
 
 ## Rules that must always hold
 1. Marbles never pass through each other, however fast the shot.

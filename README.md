@@ -15,8 +15,8 @@ An aim is in degrees clockwise from the top of the card, and a speed is in m/s. 
 
 The examples take under a second. Marbles that touch knock many times, so with the default 20,000
 samples a packed rack of 15 takes about 15 seconds and one of 100 takes minutes. Lower `--samples` there.
-With little bounce, a small marble that's squeezed between much larger ones can rattle 100,000 times or
-more, and then even one shot can take over a minute.
+A tiny marble that's squeezed between much larger ones can knock 100,000 times or more, even at the
+default bounce. Then one shot can take minutes, and its card can run to hundreds of megabytes.
 
 ## A layout
 
@@ -44,7 +44,8 @@ Lengths are in millimeters from the ring's center, with x to the right and y up.
 | `wobble DEGREES PERCENT` | How far the aim and the strength may be misjudged | 0.5 10 | up to 45 and 50 |
 
 Marbles roll straight on level ground, slow at a steady rate and weigh according to their volume. Spin
-and hopping aren't modeled, so try a card on real ground before you hand it out.
+and hopping aren't modeled, and the misjudged tries never misplace a marble, so try a card on real ground
+before you hand it out.
 
 ## How sure it is
 
@@ -54,10 +55,10 @@ and hopping aren't modeled, so try a card on real ground before you hand it out.
 - *Rolling.* A marble's position, velocity and resting place follow the laws of steady braking to within
   0.00001 mm or mm/s, rounding included, and it never overshoots where it stops. That covers any allowed
   friction, and rolls of up to 100 m/s that start in a shot's first hour and within 100 km. That a shot
-  stays inside those limits isn't proved.
+  stays inside those limits isn't proved, and a tiny marble that's squeezed hard does go faster.
 - *Paths.* In every shot that's tried, each marble starts where the layout puts it, and only the shooter
-  is moving. A marble changes course only at a recorded knock, and goes on from just where it had got to.
-  The verdict judges the end of that path.
+  is moving. A marble changes course only at a recorded knock, and goes on from just where it had got to,
+  with the layout's friction. The verdict judges the end of that path.
 - *Knocks.* In every shot that's tried, knocks are recorded in time order, and each is the very next
   contact that the collision solver finds among all the marbles. No pair is overlooked, and no contact is
   left when the shot ends. The solver's search never stops at a time that its own measure calls a new
@@ -85,6 +86,7 @@ If the check fails, the program stops and saves no card.
 **Only tested**
 - Collision times, against formulas, small time steps and pairs that are built to just clip each other.
 - What a knock does: momentum, energy, bounce, weight by volume, and which marble hits the other.
+- That no shot rolls its marbles further than the shooter's energy allows.
 - That the check above refuses spoiled runs, and passes on random crowds and packed racks. The distance
   to a segment, which it shares with the solver, is tested by itself.
 - That a shot plays the same in any order of the layout's lines, and which knock of an instant is first.
