@@ -66,6 +66,14 @@ test "the card never replaces the layout" with scenarios {
   })
 }
 
+test "a second layout that's given in the card's place is kept" with scenarios {
+  with_tool(() => {
+    result = run_command("easy weak --samples 10")
+    expect read_file("weak") == too_weak
+    expect result == refusal("weak: not a card, so it won't be replaced")
+  })
+}
+
 test "a card that can't be saved ends the run with 3" with scenarios {
   with_tool(() => {
     result = run_command("easy nowhere/card.svg --samples 10")
