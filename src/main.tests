@@ -1,5 +1,8 @@
 // These tests run the real main on a simulated machine.
-import server/scenarios { CommandResult, read_file, run_command, write_file }
+import file_details
+import server/scenarios {
+  CommandResult, main_host, read_file, read_file_bytes, run_command, write_file,
+}
 
 const one_target = "ring 400\nshooter taw 0 -220\nmarble red 0 0\nout red\n"
 const too_weak: Text = one_target + "speed 0.2 0.6\n"
@@ -71,6 +74,35 @@ test "a second layout that's given in the card's place is kept" with scenarios {
     result = run_command("easy weak --samples 10")
     expect read_file("weak") == too_weak
     expect result == refusal("weak: not a card, so it won't be replaced")
+  })
+}
+
+test "a file is replaced just if it's empty or begins as a card does" (rest: List<u8>)
+    with scenarios {
+  with_tool(() => {
+    for start in ["", "<", "<sv", "<svg", "<SVG", " <svg", "<?xml?><svg"] {
+      for contents in [concat([start]), concat([start, rest])] {
+        write_file("kept.svg", contents)
+        result = run_command("easy kept.svg --aim 0 --speed 1")
+        if contents.is_empty() or contents.starts_with("<svg") {
+          expect result.exit_code == 0
+          expect read_file("kept.svg") is some(saved) and saved.contains(">Successful shot<")
+        } else {
+          expect read_file_bytes("kept.svg") == contents
+          expect result == refusal("kept.svg: not a card, so it won't be replaced")
+        }
+      }
+    }
+  })
+}
+
+test "a file that can't be read is left alone, and the run ends with 3" with scenarios {
+  with_tool(() => {
+    write_file("sealed", "<svg/>")
+    main_host().run_function(() => file_details.chmod("sealed", 0x80))  // It can only be written.
+    expect run_command("easy sealed --samples 10")
+      == CommandResult { exit_code: 3, stderr: "marbles: sealed: access is denied\n" }
+    expect read_file("sealed") == "<svg/>"
   })
 }
 
