@@ -11,8 +11,6 @@
 - **Should the misjudged tries misplace the marbles too?** They vary only the aim and the strength. Where
   marbles touch, a hair's gap changes the order of the knocks: one shot at a rack of 15 works in 63 of 63
   tries, but on only 87 of 100 racks that were set with gaps of about 0.1 mm.
-- **Should the card be allowed to replace any file?** It replaces any but its own layout, so
-  `marbles examples/*.txt` saves a card over the second layout. It could refuse a file that isn't an SVG.
 
 ## Rules that must always hold
 1. Marbles never pass through each other, however fast the shot.
@@ -24,6 +22,7 @@
 5. The aim and strength on the card are exactly those of the shot that it replays and describes.
 6. How a shot plays out doesn't depend on the order of the layout's lines, or on the marbles' names.
 7. No knock adds energy, so friction brings every marble to rest.
+8. Saving a card never destroys a file that isn't empty or an SVG.
 
 ## Other rules
 - If no sample succeeds, the card shows the one whose marbles ended the least total distance from their
@@ -51,4 +50,5 @@
   always complete.
 - A marble that's named for a common color is drawn in it, and no other marble is handed that color.
 - A comment in a layout begins at a `#` that starts a line or stands alone.
-- An existing card is replaced, but never the layout itself.
+- What's at CARD is looked at before the search, and again just before the card is saved. The layout
+  itself is never replaced. Only ordinary files are read to see if they're cards, and not pipes or devices.

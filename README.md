@@ -13,6 +13,9 @@ browser. The account is printed too.
 An aim is in degrees clockwise from the top of the card, and a speed is in m/s. The command exits with
 0 for a successful shot, 1 if the card shows a miss, 2 for bad input and 3 if the card can't be saved.
 
+A card replaces a file only if that's empty or begins with `<svg`, as every card does. Any other is left
+alone, with exit code 2, or 3 if it can't be read to find out. A link counts as what it leads to.
+
 The examples take under a second. Marbles that touch knock many times, so with the default 20,000
 samples a packed rack of 15 takes about 15 seconds and one of 100 takes minutes. Lower `--samples` there.
 A tiny marble that's squeezed between much larger ones can knock 100,000 times or more, even at the
@@ -74,6 +77,9 @@ before you hand it out.
   are as many of those lines as knocks. The saved card, the printed account and the choice between
   success and miss for the exit code all come from one run: that of the shot that the search returned or
   you gave, on the layout that was read. What the card makes of that run is only tested.
+- *Your files.* The command changes a file only by saving a card, and only after it has looked at that path
+  and found no ordinary file, an empty one or one that begins with `<svg`. It looks before the search and
+  again as it saves, so only what another program writes in that last moment could be lost.
 
 **Checked on every run,** for the card's shot alone, by code that's separate from the collision solver.
 If the check fails, the program stops and saves no card.
@@ -91,6 +97,7 @@ If the check fails, the program stops and saves no card.
   to a segment, which it shares with the solver, is tested by itself.
 - That a shot plays the same in any order of the layout's lines, and which knock of an instant is first.
 - How ties between steady shots are broken, and which miss is the nearest.
+- Links, pipes and devices at CARD, and the messages and exit codes when a file is refused.
 - Reading layouts, the rest of the account's wording, and the drawing.
 - That the replay shows the simulated positions, and that each row of the card matches its printed line
   and lights up as its two marbles touch.

@@ -14,6 +14,10 @@ import ./physics { play }
 import ./search { SampleCount }
 import ./shot { Shot }
 
+// The one way that a file is changed is by saving a card, which first looks at what's there.
+claim never uses files except [files.read, io.save]
+claim never uses io.save except [save_card]
+
 type Degrees = F64 where 0.0 <= it <= 360.0, "must be from 0 to 360"
 type MetersASecond = F64 where 0.01 <= it <= 10.0, "must be from 0.01 to 10"
 
@@ -58,6 +62,48 @@ fn check_card_path(options: Options) {
   if is_layout {
     fail Failure { exit: :bad_input, message: "the card would overwrite the layout" }
   }
+
+  check_replaceable(options.card)
+}
+
+const card_start = "<svg"
+
+// False for an ordinary file that's neither empty nor an SVG. Nothing else is opened, since reading
+// a pipe or a device could wait forever.
+fn is_replaceable(path: Path) -> Bool {
+  claim never uses files except [files.read]
+  claim if succeeds { io.stat(path) returned _ }
+  claim every contents: List<u8> {
+    every io.stat(_) returned found {
+      if succeeds and io.holds(path.display(), contents) {
+        result == (found?.kind != :file or contents.is_empty() or contents.starts_with("<svg"))
+      }
+    }
+  }
+
+  if io.stat(path)?.kind != :file { return true }
+
+  var start = List.filled(card_start.size, u8(0))
+  size = io.open(path).read_at(0, edit start)
+  size == 0 or start[..size] == card_start.bytes
+}
+
+fn check_replaceable(file: cli.File) {
+  may_replace = is_replaceable(file.path()) catch e {
+    fail Failure { exit: :lost_output, message: e.unquoted() }
+  }
+
+  if not may_replace {
+    fail Failure { exit: :bad_input, message: "{file.text()}: not a card, so it won't be replaced" }
+  }
+}
+
+// A search can take minutes, and a file may have turned up since it began, so this looks again.
+fn save_card(file: cli.File, svg: Str) {
+  claim before io.save(path, _) { last is_replaceable(path) returned true }
+
+  check_replaceable(file)
+  io.save(file.path(), svg) catch e { fail Failure { exit: :lost_output, message: e.unquoted() } }
 }
 
 // Returns the shot, and a line that says where it came from.
@@ -117,6 +163,9 @@ fn run(options: Options) -> Exit {
 
   claim if succeeds { io.save returned _ }
 
+  // Nobody waits for a search only to be told that the card can't go there.
+  claim before pick_shot(_, _) { is_replaceable(options.card.path()) returned true }
+
   // What's printed, and the exit code, are about that same shot.
   claim before print_account(heading, lines) {
     any card.draw(drawn, caption) returned _ {
@@ -135,10 +184,7 @@ fn run(options: Options) -> Exit {
   check_card_path(options)
   (shot, origin) = pick_shot(options, layout)
   attempt = Attempt(layout, shot)
-  io.save(options.card.path(), card.draw(attempt, origin)) catch e {
-    fail Failure { exit: :lost_output, message: e.unquoted() }
-  }
-
+  save_card(options.card, card.draw(attempt, origin))
   print_account(origin, account.report(attempt))
   if attempt.is_success { :success } else { :no_success }
 }
