@@ -8,6 +8,10 @@ const one_target = "ring 400\nshooter taw 0 -220\nmarble red 0 0\nout red\n"
 const too_weak: Text = one_target + "speed 0.2 0.6\n"
 const crowded: Text = one_target + "marble blue 5 5\n"
 
+// The pea touches the boulder, so the taw squeezes it.
+const squeeze =
+  "ring 400\nshooter taw 0 -100 50\nmarble pea 0 0 12\nmarble boulder 0 31 50\nout boulder\n"
+
 fn with_tool(scene: fn()) {
   files: [(Str, [u8])] = [("easy", one_target), ("weak", too_weak), ("crowded", crowded)]
   scenarios.run(main, autostart: false, files: files, scene)
@@ -110,5 +114,18 @@ test "a card that can't be saved ends the run with 3" with scenarios {
   with_tool(() => {
     result = run_command("easy nowhere/card.svg --samples 10")
     expect result.exit_code == 3 and result.stdout == ""
+  })
+}
+
+test "a given shot that jams is refused, and no card is saved or changed" with scenarios {
+  with_tool(() => {
+    write_file("squeeze", squeeze + "bounce 0.5\nwobble 0 10\n")
+    write_file("old.svg", "<svg/>")
+    for card in ["old.svg", "new.svg"] {
+      expect run_command("squeeze {card} --aim 0 --speed 1.19")
+        == refusal("this shot jams: taw and pea knock more than 100 times")
+    }
+
+    expect read_file("old.svg") == "<svg/>" and read_file("new.svg") is none
   })
 }
