@@ -17,6 +17,11 @@ pub type Attempt {
   claim @run.last_rolls.size == @layout.marbles.size
   claim @is_success == all_goals_met(@layout, @run)
 
+  // No two marbles knock more than 100 times on a card.
+  claim every a: Size, b: Size {
+    a == b or @run.knocks.count(knock => knock.involves(a) and knock.involves(b)) <= 100
+  }
+
 pub fn Attempt.new(layout: Layout, shot: Shot) -> Attempt {
   claim identical(result.layout, layout) and result.shot == shot
   claim identical(result.run, play(layout, shot.velocity()))

@@ -4,6 +4,7 @@ import vectors { vec2 }
 import ./layout { Layout, Marble }
 import ./layout_file
 import ./motion { Vector }
+import ./run { Knock }
 import ./shot { heading }
 
 // Returns a 400 mm ring with the shooter, taw, just below it, and whatever `lines` adds.
@@ -57,10 +58,29 @@ pub fn tight_huddle(edit rng: random.Rng) -> Layout {
   huddle(edit rng, [2.5, 8.0, 30.0], [0.0, 1e-5, 3e-4, 3e-3][rng.below(4)])
 }
 
+// Returns a small marble that touches a large one, straight ahead of a large shooter. Some shots at
+// it jam, and some don't.
+pub fn squeeze(edit rng: random.Rng) -> Layout {
+  small = 4.0 + rng.float() * 4.0
+  on_any_ground(edit rng, [
+    Marble { name: "taw", start: vec2(0.0, -40.0), radius: 25.0 },
+    Marble { name: "pea", start: vec2(0.0, 0.0), radius: small },
+    Marble { name: "boulder", start: vec2(0.0, small + 25.0), radius: 25.0, goal: :leave },
+  ])
+}
+
 // Returns a velocity that's slow enough to leave a huddle together.
 pub fn gentle_shot(edit rng: random.Rng) -> Vector {
   degrees = if rng.chance(0.5) { 30.0 * F64(rng.below(12)) } else { rng.float() * 360.0 }
   heading(degrees) * (5.0 + rng.float() * 25.0)
+}
+
+// Returns the most knocks that any two marbles have with each other, counted the slow way.
+pub fn longest_rattle(knocks: [Knock]) -> Int {
+  knocks
+      .map(one => knocks.count(other => other.involves(one.striker) and other.involves(one.struck)))
+      .max()
+    else 0
 }
 
 fn on_any_ground(edit rng: random.Rng, take marbles: List<Marble>) -> Layout {
