@@ -4,10 +4,6 @@
 - **Is a marble that stops on the chalk in or out?** The spec doesn't say, and clubs differ. Here it's
   neither: a target has to be wholly outside and a protected marble wholly inside, so a shot that's
   called successful is a success under any house rule.
-- **What should happen when a tiny marble is squeezed between much larger ones?** It passes the push on
-  in thousands of small knocks, and each is played and listed. With 5 mm among 60 mm, that can be over
-  a million, and a search of four marbles can take over a minute. Such a layout could be refused, or the
-  squeeze could be played as one push, but then the account wouldn't list each knock.
 - **Should the misjudged tries misplace the marbles too?** They vary only the aim and the strength. Where
   marbles touch, a hair's gap changes the order of the knocks: one shot at a rack of 15 works in 63 of 63
   tries, but on only 87 of 100 racks that were set with gaps of about 0.1 mm.
@@ -21,8 +17,10 @@
    and never a miss if a success was found.
 5. The aim and strength on the card are exactly those of the shot that it replays and describes.
 6. How a shot plays out doesn't depend on the order of the layout's lines, or on the marbles' names.
-7. No knock adds energy, so friction brings every marble to rest.
+7. No knock adds energy.
 8. Saving a card never destroys a file that isn't empty or an SVG.
+9. No card shows a shot that was cut short, and no such shot is counted as working.
+10. Every shot either comes to rest or jams, and no two marbles knock more than 100 times on a card.
 
 ## Other rules
 - If no sample succeeds, the card shows the one whose marbles ended the least total distance from their

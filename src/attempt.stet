@@ -3,7 +3,7 @@ import ./audit { is_sound }
 import ./judge { all_goals_met }
 import ./layout { Layout }
 import ./physics { play }
-import ./run { Run }
+import ./run { Run, has_jam }
 import ./shot { Shot }
 import ./steadiness { misjudged_outcomes }
 
@@ -17,18 +17,31 @@ pub type Attempt {
   claim @run.last_rolls.size == @layout.marbles.size
   claim @is_success == all_goals_met(@layout, @run)
 
-  // No two marbles knock more than 100 times on a card.
+  // No card shows a shot that was cut short, or two marbles that knock more than 100 times.
+  claim not @run.is_jammed
   claim every a: Size, b: Size {
     a == b or @run.knocks.count(knock => knock.involves(a) and knock.involves(b)) <= 100
   }
 
+// The names of the two marbles that knocked too often.
+pub data Jam { striker: Text, struck: Text }
+
 pub fn Attempt.new(layout: Layout, shot: Shot) -> Attempt {
-  claim identical(result.layout, layout) and result.shot == shot
-  claim identical(result.run, play(layout, shot.velocity()))
-  claim is_sound(layout, result.run)
-  claim result.misjudged == misjudged_outcomes(layout, shot)
+  claim fails == has_jam(play(layout, shot.velocity()).knocks)
+  claim if succeeds { identical(result.layout, layout) and result.shot == shot }
+  claim if succeeds { identical(result.run, play(layout, shot.velocity())) }
+  claim if succeeds { is_sound(layout, result.run) }
+  claim if succeeds { result.misjudged == misjudged_outcomes(layout, shot) }
 
   run = play(layout, shot.velocity())
+  if run.is_jammed {
+    last = run.knocks.last() else panic("a jam takes knocks")
+    fail Jam {
+      striker: layout.marbles[last.striker].name,
+      struck: layout.marbles[last.struck].name,
+    }
+  }
+
   if not is_sound(layout, run) {
     panic("the simulation overlapped marbles or misplaced a knock")
   }

@@ -1,12 +1,14 @@
 import random
+import ./motion { Vector }
 import ./physics { play }
-import ./samples { crowd, gentle_shot, ring_with, tight_huddle }
+import ./samples { crowd, gentle_shot, longest_rattle, ring_with, tight_huddle }
 import ./shot { heading }
 
 fn with_knocks(run: Run, knocks: [Knock]) -> Run {
   var changed = Run(run.first_rolls)
   for knock in knocks {
     if not (knock.time >= changed.now()) { panic("the knocks are in order") }
+    if knock.striker == knock.struck or changed.is_jammed { panic("the knock can be recorded") }
     changed.record(knock)
   }
 
@@ -137,18 +139,35 @@ test "two rolls are found apart just when small time steps find them so" (seed: 
   expect stay_apart(first, second, nearest - unseen - tolerance, 0.0, end)
 }
 
+// A shot that jams is cut short, so it can only be followed as far as its last knock.
+fn check_shot(layout: Layout, velocity: Vector) {
+  run = play(layout, velocity)
+  if longest_rattle(run.knocks) <= 100 {
+    expect is_sound(layout, run)
+    return
+  }
+
+  var rolls = copy run.first_rolls
+  for knock in run.knocks {
+    expect is_real(layout, rolls, knock)
+    expect stays_clear(layout, rolls, knock.striker, knock.time)
+    expect stays_clear(layout, rolls, knock.struck, knock.time)
+    (rolls[knock.striker], rolls[knock.struck]) = (knock.striker_roll, knock.struck_roll)
+  }
+}
+
 test "every shot into a crowd is sound" (seed: u32) {
   var rng = random.new(seed)
   layout = crowd(edit rng)
   for speed in [300.0, 1000.0, 3000.0, 15000.0] {
-    expect is_sound(layout, play(layout, heading(rng.normal() * 8.0) * speed))
+    check_shot(layout, heading(rng.normal() * 8.0) * speed)
   }
 }
 
 test "every gentle shot in a tight huddle is sound" (seed: u32) {
   var rng = random.new(seed)
   layout = tight_huddle(edit rng)
-  expect is_sound(layout, play(layout, gentle_shot(edit rng)))
+  check_shot(layout, gentle_shot(edit rng))
 }
 
 // Rounding is worst far from the center, and a misjudged try can be twice the fastest speed.
@@ -157,7 +176,7 @@ test "a shot into a crowd is sound from one edge of the ground to the other" (se
   var layout = crowd(edit rng)
   for edit marble in layout.marbles { marble.start = marble.start + vec2(9800.0, 9800.0) }
   layout.marbles[shooter].start = vec2(9800.0, -10000.0)
-  expect is_sound(layout, play(layout, heading(rng.normal() * 0.05) * 20000.0))
+  check_shot(layout, heading(rng.normal() * 0.05) * 20000.0)
 }
 
 test "a shot into a packed rack is sound, even with no bounce" {

@@ -4,9 +4,11 @@ import ./run { Run }
 
 // The rule in the spec's own terms, for claims.
 pub spec fn all_goals_met(layout: Layout, run: Run) -> Bool {
-  run.last_rolls.size == layout.marbles.size and every i, marble in layout.marbles {
-    ends_as_asked(marble, run.last_rolls[i].resting_place().length(), layout.ring_radius)
-  }
+  not run.is_jammed
+    and run.last_rolls.size == layout.marbles.size
+    and every i, marble in layout.marbles {
+      ends_as_asked(marble, run.last_rolls[i].resting_place().length(), layout.ring_radius)
+    }
 }
 
 spec fn ends_as_asked(marble: Marble, from_center: F64, ring_radius: F64) -> Bool {
@@ -22,6 +24,7 @@ pub fn is_success(layout: Layout, run: Run) -> Bool {
 
   claim result == all_goals_met(layout, run)
 
+  if run.is_jammed { return false }
   for i, marble in layout.marbles {
     if not meets_goal(marble, final_place(layout, run, i)) { return false }
   }

@@ -11,6 +11,7 @@ import ./judge { all_goals_met }
 import ./layout { Layout }
 import ./layout_file { Mistake }
 import ./physics { play }
+import ./run { jam_limit }
 import ./search { SampleCount }
 import ./shot { Shot }
 
@@ -183,7 +184,13 @@ fn run(options: Options) -> Exit {
   layout = read_layout(options.layout)
   check_card_path(options)
   (shot, origin) = pick_shot(options, layout)
-  attempt = Attempt(layout, shot)
+  attempt = Attempt(layout, shot) catch jam {
+    fail Failure {
+      exit: :bad_input,
+      message: "this shot jams: {jam.striker} and {jam.struck} knock more than {jam_limit} times",
+    }
+  }
+
   save_card(options.card, card.draw(attempt, origin))
   print_account(origin, account.report(attempt))
   if attempt.is_success { :success } else { :no_success }

@@ -117,6 +117,25 @@ test "a card that can't be saved ends the run with 3" with scenarios {
   })
 }
 
+test "two pairs may knock exactly 100 times each, and a try that jams didn't work" with scenarios {
+  with_tool(() => {
+    write_file("squeeze", squeeze + "bounce 0.5\nwobble 0 10\n")
+    result = run_command("squeeze card.svg --aim 0 --speed 1.13")
+    lines = result.stdout.lines()
+    expect result.exit_code == 0
+    expect lines[..2] == ["The shot was given, not searched for.", "Successful shot."]
+    expect lines[4] == "Works in 45 of 63 tries (aim off by up to 0°, speed by up to 10%)."
+    expect result.stdout.count("taw hits pea") == 100
+      and result.stdout.count("pea hits boulder") == 100
+    expect lines[204..] == [
+      "200. 0.062 s: pea hits boulder at 0.000 m/s",
+      "taw ends on the line",
+      "pea ends 44 mm outside the line",
+      "boulder ends 57 mm outside the line",
+    ]
+  })
+}
+
 test "a given shot that jams is refused, and no card is saved or changed" with scenarios {
   with_tool(() => {
     write_file("squeeze", squeeze + "bounce 0.5\nwobble 0 10\n")

@@ -1,4 +1,4 @@
-// Plays a shot out, going straight from each knock to the next.
+// Plays a shot out, going straight from each knock to the next, until it comes to rest or jams.
 part forecast_proofs
 
 import vectors { vec2 }
@@ -46,13 +46,13 @@ pub fn play(layout: Layout, velocity: Vector) -> Run {
 
   claim every knock in result.knocks { keeps_friction(layout, knock) }
 
-  // Each knock is the very next contact of any two marbles, and none is left after the last.
+  // Each knock is the very next contact of any two marbles, and only a jam leaves any unplayed.
   claim every i, knock in result.knocks { is_due(layout, result.rolls_before(i), knock) }
   claim every i, knock in result.knocks {
     none_meet_before(layout, result.rolls_before(i), knock.time)
   }
 
-  claim none_meet_before(layout, result.last_rolls, none)
+  claim result.is_jammed or none_meet_before(layout, result.last_rolls, none)
 
   var rolls =
     layout.marbles.map(marble => Roll(0.0, marble.start, vec2(0.0, 0.0), layout.braking()))
@@ -61,6 +61,7 @@ pub fn play(layout: Layout, velocity: Vector) -> Run {
   var run = Run(rolls), forecasts = List<Forecast>()
   add_forecasts(edit forecasts, layout, run, shooter, shooter)
   while next_to_play(forecasts, run.last_rolls) is some(next) {
+    invariant not run.is_jammed
     invariant every forecast in forecasts { forecast.time >= run.now() }
     invariant every roll in run.last_rolls { roll.start_time <= run.now() }
     invariant are_current(layout, run.last_rolls, forecasts)
@@ -77,6 +78,8 @@ pub fn play(layout: Layout, velocity: Vector) -> Run {
     spec old_forecasts = forecasts
     proof nothing_is_sooner(layout, old_rolls, old_forecasts, next.time)
     run.record(collide(layout, run.last_rolls, next))
+    if run.is_jammed { return run }
+
     forecasts.retain(other => not other.involves(next.first) and not other.involves(next.second))
     add_forecasts(edit forecasts, layout, run, next.first, next.first)
     add_forecasts(edit forecasts, layout, run, next.second, next.first)

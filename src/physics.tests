@@ -180,5 +180,6 @@ test "a small marble that's tapped between two large ones stops as soon as it wo
     out right
     """)
   run = play(layout, vec2(10.0, 0.0))
+  expect not run.is_jammed
   expect run.now() <= run.first_rolls[shooter].stop_time()
 }
