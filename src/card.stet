@@ -19,8 +19,8 @@ const faint = "#6f6a5d"
 const good = "#2c7a4b"
 const bad = "#b8402e"
 
-// `origin` says how the shot was found.
-pub fn draw(attempt: Attempt, origin: Str) -> Text {
+// `origin` says how the shot was found, in a line or two.
+pub fn draw(attempt: Attempt, origin: [Text]) -> Text {
   scene = Scene(attempt)
   var column = Column { y: account_top }
   column.add_knocks(attempt, scene.timeline)
@@ -48,13 +48,14 @@ pub fn draw(attempt: Attempt, origin: Str) -> Text {
   card.xml()
 }
 
-fn headline(attempt: Attempt, origin: Str) -> Html {
+fn headline(attempt: Attempt, origin: [Text]) -> Html {
   title = attempt.layout.title
+  origin_lines = List.filled_by(origin.size, i => fitted(102.0 + 15.0 * F64(i), origin[i]))
   color = if attempt.is_success { good } else { bad }
   """
     <text y="52" font-family="Georgia, serif" font-weight="bold" font-size="{size_to_fit(title, 28.0, 0.92 * panel_width)}">{title}</text>
     <text y="82" font-size="16" font-weight="bold" fill="{color}">{account.verdict(attempt)}</text>
-    <g fill="{faint}">{fitted(102.0, origin)}</g>
+    <g fill="{faint}">{origin_lines}</g>
     """
 }
 

@@ -12,7 +12,7 @@ import ./layout { Layout }
 import ./layout_file { Mistake }
 import ./physics { play }
 import ./run { jam_limit }
-import ./search { SampleCount }
+import ./search { Found, SampleCount }
 import ./shot { Shot }
 
 // The one way that a file is changed is by saving a card, which first looks at what's there.
@@ -107,41 +107,67 @@ fn save_card(file: cli.File, svg: Str) {
   io.save(file.path(), svg) catch e { fail Failure { exit: :lost_output, message: e.unquoted() } }
 }
 
-// Returns the shot, and a line that says where it came from.
-fn pick_shot(options: Options, layout: Layout) -> (Shot, Text) {
+// Returns the shot, and a line or two that say where it came from.
+fn pick_shot(options: Options, layout: Layout) -> (Shot, List<Text>) {
   claim if options.aim is some(degrees) and options.speed is some(speed) {
-    result.0 == Shot.nearest(degrees, speed)
+    succeeds and result.0 == Shot.nearest(degrees, speed)
   }
 
-  claim if options.aim is none and search.best_shot(layout, options.samples) returns best {
-    result.0 == best.shot
-      and result.1
-        == if best.successes == 0 {
-          "None of {options.samples.with_commas()} sampled shots worked. This came nearest."
-        } else {
-          "{best.successes.with_commas()} of {options.samples.with_commas()} sampled shots worked."
-        }
+  claim if options.aim is none and search.best_shot(layout, options.samples) returns found {
+    if found is some(best) {
+      succeeds and result == (best.shot, search_summary(best, options.samples))
+    } else {
+      fails
+    }
   }
 
   if options.aim is some(degrees) and options.speed is some(speed) {
-    return (Shot.nearest(degrees, speed), "The shot was given, not searched for.")
+    return (Shot.nearest(degrees, speed), ["The shot was given, not searched for."])
   }
 
-  found = search.best_shot(layout, options.samples)
-  tried = options.samples.with_commas()
-  if found.successes == 0 {
-    return (found.shot, "None of {tried} sampled shots worked. This came nearest.")
+  found = search.best_shot(layout, options.samples) else fail Failure {
+    exit: :bad_input,
+    message: "every sampled shot jams: the same two marbles knock more than {jam_limit} times",
   }
 
-  (found.shot, "{found.successes.with_commas()} of {tried} sampled shots worked.")
+  (found.shot, search_summary(found, options.samples))
+}
+
+fn search_summary(found: Found, samples: SampleCount) -> List<Text> {
+  claim result.size == if found.jams > 0 { 2 } else { 1 }
+  claim result[0]
+    == if found.successes == 0 {
+      "None of {samples.with_commas()} sampled shots worked. This came nearest."
+    } else {
+      "{found.successes.with_commas()} of {samples.with_commas()} sampled shots worked."
+    }
+
+  claim if found.jams > 0 {
+    result[1]
+      == "Jammed: {found.jams.with_commas()} (the same two marbles knocked over {jam_limit} times)."
+  }
+
+  tried = samples.with_commas()
+  worked = if found.successes == 0 {
+    "None of {tried} sampled shots worked. This came nearest."
+  } else {
+    "{found.successes.with_commas()} of {tried} sampled shots worked."
+  }
+
+  if found.jams == 0 { return [worked] }
+  [
+    worked,
+    "Jammed: {found.jams.with_commas()} (the same two marbles knocked over {jam_limit} times).",
+  ]
 }
 
 // Prints each line once and in order, and nothing else.
-fn print_account(origin: Str, lines: [Text]) {
+fn print_account(origin: [Text], lines: [Text]) {
   claim io.printed()
-    == "{origin}\n".bytes + lines.flat_map(line => "{printf.replace_control_chars(line)}\n".bytes)
+    == origin.flat_map(line => "{line}\n".bytes)
+      + lines.flat_map(line => "{printf.replace_control_chars(line)}\n".bytes)
 
-  Console.print(origin)
+  for line in origin { Console.print(line) }
   for line in lines { Console.print(printf.replace_control_chars(line)) }
 }
 
@@ -149,7 +175,10 @@ fn run(options: Options) -> Exit {
   // The card is of the shot that was picked for the layout that was read, and it passed the audit.
   claim before card.draw(drawn, caption) {
     any read_layout(_) returned given {
-      identical(drawn.layout, given) and (drawn.shot, caption) == pick_shot(options, given)
+      identical(drawn.layout, given)
+        and pick_shot(options, given) returns picked
+        and picked.0 == drawn.shot
+        and picked.1 == caption
     }
   }
 

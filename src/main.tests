@@ -148,3 +148,74 @@ test "a given shot that jams is refused, and no card is saved or changed" with s
     expect read_file("old.svg") == "<svg/>" and read_file("new.svg") is none
   })
 }
+
+test "samples that jam are counted on a second line, which is on the card too" with scenarios {
+  with_tool(() => {
+    write_file("squeeze", squeeze + "bounce 0.3\n")
+    (samples, exit_code, heading) = each(
+      (
+        12,
+        0,
+        [
+          "4 of 12 sampled shots worked.",
+          "Jammed: 3 (the same two marbles knocked over 100 times).",
+          "Successful shot.",
+          "Aim 12.31°: 21.3 mm right of pea's center.",
+          "Strength 1.003 m/s: enough to roll 0.85 m on its own.",
+          "Works in 44 of 63 tries (aim off by up to 0.5°, speed by up to 10%).",
+        ],
+      ),
+      (
+        4,
+        1,
+        [
+          "None of 4 sampled shots worked. This came nearest.",
+          "Jammed: 1 (the same two marbles knocked over 100 times).",
+          "This shot fails.",
+          "Aim 349.43°: 18.3 mm left of pea's center.",
+          "Strength 0.682 m/s: enough to roll 0.40 m on its own.",
+          "Works in 0 of 63 tries (aim off by up to 0.5°, speed by up to 10%).",
+        ],
+      ),
+    )
+    result = run_command("squeeze card.svg --samples {samples}")
+    expect result.exit_code == exit_code and result.stdout.lines()[..6] == heading
+    for line in heading[..2] {
+      expect read_file("card.svg") is some(saved) and saved.contains(">{line}<")
+    }
+  })
+}
+
+test "the count of jams has commas, and isn't given if there are none" {
+  shot = Shot { aim: 0, speed: 1000 }
+  expect search_summary(Found { shot, successes: 1200, jams: 3400 }, 20_000) == [
+    "1,200 of 20,000 sampled shots worked.",
+    "Jammed: 3,400 (the same two marbles knocked over 100 times).",
+  ]
+  expect search_summary(Found { shot, successes: 1, jams: 0 }, 2)
+    == ["1 of 2 sampled shots worked."]
+}
+
+test "a search in which every sample jams is refused, and no card is saved or changed"
+    with scenarios {
+  with_tool(() => {
+    write_file(
+      "four",
+      """
+        ring 600
+        shooter taw 0 -220 60
+        marble near 0 0 60
+        marble pea 0 32.5 5
+        marble far 0 65 60
+        out far
+        """,
+    )
+    write_file("old.svg", "<svg/>")
+    for card in ["old.svg", "new.svg"] {
+      expect run_command("four {card} --samples 1")
+        == refusal("every sampled shot jams: the same two marbles knock more than 100 times")
+    }
+
+    expect read_file("old.svg") == "<svg/>" and read_file("new.svg") is none
+  })
+}

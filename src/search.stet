@@ -3,6 +3,7 @@ import parallel
 import ./judge { all_goals_met, is_success, shortfall }
 import ./layout { Layout, shooter }
 import ./physics { play }
+import ./run { has_jam }
 import ./shot { Aim, Shot, full_turn, heading }
 import ./steadiness { survivals }
 
@@ -12,38 +13,68 @@ pub type SampleCount = Int where 1 <= it <= 10_000_000
 // many. That leaves successes out only when they're plentiful.
 const samples_per_comparison = 20
 
-pub data Found { shot: Shot, successes: Int }
+pub data Found { shot: Shot, successes: Int, jams: Size }
 
-// Returns the nearest miss if no sample succeeds.
-pub fn best_shot(layout: Layout, samples: SampleCount) -> Found {
+type Outcome = worked | missed | jammed
+
+// Returns the nearest miss if no sample succeeds, and none if they all jam.
+pub fn best_shot(layout: Layout, samples: SampleCount) -> Found? {
   spec sampled = sample_shots(layout, samples)
   spec working = sampled.filter(shot => works(layout, shot))
-  claim sampled.size == samples and result.successes == working.size
-  claim sampled.has(result.shot)
+  claim sampled.size == samples
+  claim (result is none) == sampled.all(shot => jams(layout, shot))
+  claim if result is some(found) {
+    found.successes == working.size and found.jams == sampled.count(shot => jams(layout, shot))
+  }
+
+  claim if result is some(found) { sampled.has(found.shot) and not jams(layout, found.shot) }
 
   // A miss is never chosen over a success, or passed off as one.
-  claim sampled.any(shot => works(layout, shot)) == works(layout, result.shot)
-  claim (result.successes > 0) == works(layout, result.shot)
+  claim if result is some(found) {
+    sampled.any(shot => works(layout, shot)) == works(layout, found.shot)
+      and (found.successes > 0) == works(layout, found.shot)
+  }
 
   // One success is compared for every 20 samples, and none of those is steadier than the result.
   claim every shot in working.first_items(samples.ceil_div(20)) {
-    survivals(layout, shot) <= survivals(layout, result.shot)
+    result is some(found) and survivals(layout, shot) <= survivals(layout, found.shot)
   }
 
   shots = sample_shots(layout, samples)
-  successes = parallel.filter(shots, shot => works(layout, shot))
-  if successes.is_empty() {
-    return Found { shot: nearest_miss(layout, shots), successes: 0 }
+  outcomes = parallel.map(shots, shot => outcome_of(layout, shot))
+  jam_count = outcomes.count(outcome => outcome is :jammed)
+  if jam_count == shots.size { return none }
+
+  successes = shots_that(:worked, shots, outcomes)
+  shot = if successes.is_empty() {
+    nearest_miss(layout, shots_that(:missed, shots, outcomes))
+  } else {
+    steadiest(layout, successes.first_items(shots.size.ceil_div(samples_per_comparison)))
   }
 
-  compared = successes.first_items(shots.size.ceil_div(samples_per_comparison))
-  Found { shot: steadiest(layout, compared), successes: successes.size }
+  Found { shot, successes: successes.size, jams: jam_count }
 }
 
-fn works(layout: Layout, shot: Shot) -> Bool {
-  claim result == all_goals_met(layout, play(layout, shot.velocity()))
+spec fn works(layout: Layout, shot: Shot) -> Bool {
+  all_goals_met(layout, play(layout, shot.velocity()))
+}
 
-  is_success(layout, play(layout, shot.velocity()))
+spec fn jams(layout: Layout, shot: Shot) -> Bool { has_jam(play(layout, shot.velocity()).knocks) }
+
+fn outcome_of(layout: Layout, shot: Shot) -> Outcome {
+  claim (result is :worked) == works(layout, shot) and (result is :jammed) == jams(layout, shot)
+
+  run = play(layout, shot.velocity())
+  if run.is_jammed { :jammed } else if is_success(layout, run) { :worked } else { :missed }
+}
+
+fn shots_that(wanted: Outcome, shots: [Shot], outcomes: [Outcome]) -> List<Shot> {
+  var kept = List<Shot>()
+  for i, shot in shots {
+    if outcomes[i] == wanted { kept.push(shot) }
+  }
+
+  kept
 }
 
 fn nearest_miss(layout: Layout, shots: [Shot]) -> Shot {

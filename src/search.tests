@@ -1,5 +1,14 @@
+import random
 import ./layout_file
-import ./samples { ring_with }
+import ./samples { longest_rattle, ring_with, squeeze }
+
+fn search(layout: Layout, samples: SampleCount) -> Found {
+  best_shot(layout, samples) else panic("some sample doesn't jam")
+}
+
+fn does_work(layout: Layout, shot: Shot) -> Bool {
+  is_success(layout, play(layout, shot.velocity()))
+}
 
 test "the samples reach both edges of a marble and both ends of the speeds, and nothing else" {
   // The marble spans 4.17 degrees on each side of north.
@@ -29,14 +38,14 @@ test "a small, distant marble can be aimed at" {
 
 test "an easy shot is found, well away from the edges of what works" {
   layout = ring_with("marble red 0 0\nout red")
-  found = best_shot(layout, 400)
-  expect works(layout, found.shot) and survivals(layout, found.shot, 2.0) == 63
+  found = search(layout, 400)
+  expect does_work(layout, found.shot) and survivals(layout, found.shot, 2.0) == 63
 }
 
 test "a steady shot is preferred to a gentler one that only just works" {
   layout = ring_with("marble red 0 0\nout red")
   (fragile, steady) = (Shot { aim: 0, speed: 720 }, Shot { aim: 0, speed: 1200 })
-  expect works(layout, fragile)
+  expect does_work(layout, fragile)
   expect steadiest(layout, [fragile, steady]) == steady
   expect steadiest(layout, [steady, fragile]) == steady
   expect steadiest(layout, [Shot { aim: 0, speed: 1300 }, steady]) == steady
@@ -44,15 +53,15 @@ test "a steady shot is preferred to a gentler one that only just works" {
 
 test "a target that's hidden behind another marble is reached through it" {
   layout = ring_with("marble blue 0 0\nmarble red 0 60\nout red\nstay blue")
-  found = best_shot(layout, 1000)
-  expect works(layout, found.shot)
+  found = search(layout, 1000)
+  expect does_work(layout, found.shot)
   expect play(layout, found.shot.velocity()).knocks[..2].map(knock => knock.struck) == [1, 2]
 }
 
 test "if nothing works, the nearest miss is returned" {
   layout = ring_with("marble red 0 0\nout red\nspeed 0.2 0.65")
-  found = best_shot(layout, 1000)
-  expect found.successes == 0 and not works(layout, found.shot)
+  found = search(layout, 1000)
+  expect found.successes == 0 and not does_work(layout, found.shot)
   expect found.shot.speed > 640
 }
 
@@ -66,12 +75,12 @@ test "the search agrees with a plain ranking of its samples" {
     )
   )
   samples = each(19, 101)
-  successes = sample_shots(layout, samples).filter(shot => works(layout, shot))
+  successes = sample_shots(layout, samples).filter(shot => does_work(layout, shot))
   ranked = successes.first_items((samples + 19) / 20).sorted_by(shot => {
     (-survivals(layout, shot), -survivals(layout, shot, 2.0), Int(shot.speed))
   })
 
-  expect best_shot(layout, samples) == Found { shot: ranked[0], successes: successes.size }
+  expect best_shot(layout, samples) == Found { shot: ranked[0], successes: successes.size, jams: 0 }
 }
 
 test "a tie goes to the shot that best survives twice the wobble, before the gentlest" {
@@ -84,7 +93,24 @@ test "a tie goes to the shot that best survives twice the wobble, before the gen
 test "the nearest miss is the sample that falls least short" {
   layout = ring_with("marble red 0 0\nmarble blue 0 -150\nout red blue\nspeed 0.2 0.6")
   short_by = sample_shots(layout, 100).map(shot => shortfall(layout, play(layout, shot.velocity())))
-  found = best_shot(layout, 100)
+  found = search(layout, 100)
   expect found.successes == 0
   expect shortfall(layout, play(layout, found.shot.velocity())) == short_by.min()
+}
+
+test "samples that jam are counted, and are never the nearest miss" (seed: u32) {
+  var rng = random.new(seed)
+
+  // No sample is hard enough to get out of this ring.
+  layout = Layout { ..squeeze(edit rng), ring_radius: 5000.0, fastest: 600 }
+  samples = 1 + rng.below(8)
+  runs = sample_shots(layout, samples).map(shot => play(layout, shot.velocity()))
+  finished = runs.filter(run => longest_rattle(run.knocks) <= 100)
+  found = best_shot(layout, samples) else {
+    expect finished.is_empty()
+    return
+  }
+
+  expect found.successes == 0 and found.jams == samples - finished.size
+  expect play(layout, found.shot.velocity()) == finished.min_by(run => shortfall(layout, run))
 }

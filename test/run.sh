@@ -25,3 +25,19 @@ test $code = 2
 grep -qx 'marbles: this shot jams: taw and small knock more than 100 times' message
 test ! -s account
 cmp card.svg before.svg
+
+# A whole search of a squeeze. Most samples jam, and the rest are too weak to work.
+cat > four <<END
+ring 600
+shooter taw 0 -220 60
+marble near 0 0 60
+marble pea 0 32.5 5
+marble far 0 65 60
+out far
+END
+code=0
+"$PROGRAM" four card.svg > account || code=$?
+test $code = 1
+jammed='Jammed: 17,846 (the same two marbles knocked over 100 times).'
+test "$(sed -n 2p account)" = "$jammed"
+grep -Fq ">$jammed<" card.svg
