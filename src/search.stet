@@ -20,19 +20,23 @@ type Outcome = worked | missed | jammed
 // Returns the nearest miss if no sample succeeds, and none if they all jam.
 pub fn best_shot(layout: Layout, samples: SampleCount) -> Found? {
   spec sampled = sample_shots(layout, samples)
-  spec working = sampled.filter(shot => works(layout, shot))
+  spec working = sampled.filter(shot => outcome_of(layout, shot) is :worked)
   claim sampled.size == samples
-  claim (result is none) == sampled.all(shot => jams(layout, shot))
+  claim (result is none) == sampled.all(shot => outcome_of(layout, shot) is :jammed)
   claim if result is some(found) {
-    found.successes == working.size and found.jams == sampled.count(shot => jams(layout, shot))
+    found.successes == working.size
+      and found.jams == sampled.count(shot => outcome_of(layout, shot) is :jammed)
   }
 
-  claim if result is some(found) { sampled.has(found.shot) and not jams(layout, found.shot) }
+  claim if result is some(found) {
+    sampled.has(found.shot) and outcome_of(layout, found.shot) is not :jammed
+  }
 
   // A miss is never chosen over a success, or passed off as one.
   claim if result is some(found) {
-    sampled.any(shot => works(layout, shot)) == works(layout, found.shot)
-      and (found.successes > 0) == works(layout, found.shot)
+    sampled.any(shot => outcome_of(layout, shot) is :worked)
+        == (outcome_of(layout, found.shot) is :worked)
+      and (found.successes > 0) == (outcome_of(layout, found.shot) is :worked)
   }
 
   // One success is compared for every 20 samples, and none of those is steadier than the result.
@@ -41,13 +45,12 @@ pub fn best_shot(layout: Layout, samples: SampleCount) -> Found? {
   }
 
   shots = sample_shots(layout, samples)
-  outcomes = parallel.map(shots, shot => outcome_of(layout, shot))
-  jam_count = outcomes.count(outcome => outcome is :jammed)
+  (successes, misses) = sort_out(layout, shots)
+  jam_count = shots.size - successes.size - misses.size
   if jam_count == shots.size { return none }
 
-  successes = shots_that(:worked, shots, outcomes)
   shot = if successes.is_empty() {
-    nearest_miss(layout, shots_that(:missed, shots, outcomes))
+    nearest_miss(layout, misses)
   } else {
     steadiest(layout, successes.first_items(shots.size.ceil_div(samples_per_comparison)))
   }
@@ -55,26 +58,33 @@ pub fn best_shot(layout: Layout, samples: SampleCount) -> Found? {
   Found { shot, successes: successes.size, jams: jam_count }
 }
 
-spec fn works(layout: Layout, shot: Shot) -> Bool {
-  all_goals_met(layout, play(layout, shot.velocity()))
-}
-
-spec fn jams(layout: Layout, shot: Shot) -> Bool { has_jam(play(layout, shot.velocity()).knocks) }
-
 fn outcome_of(layout: Layout, shot: Shot) -> Outcome {
-  claim (result is :worked) == works(layout, shot) and (result is :jammed) == jams(layout, shot)
+  claim (result is :worked) == all_goals_met(layout, play(layout, shot.velocity()))
+  claim (result is :jammed) == has_jam(play(layout, shot.velocity()).knocks)
 
   run = play(layout, shot.velocity())
   if run.is_jammed { :jammed } else if is_success(layout, run) { :worked } else { :missed }
 }
 
-fn shots_that(wanted: Outcome, shots: [Shot], outcomes: [Outcome]) -> List<Shot> {
-  var kept = List<Shot>()
+// Returns the shots that work and those that miss. The rest jam.
+fn sort_out(layout: Layout, shots: [Shot]) -> (List<Shot>, List<Shot>) {
+  claim result.0 == shots.filter(shot => outcome_of(layout, shot) is :worked)
+  claim every shot in result.1 { shots.has(shot) and outcome_of(layout, shot) is :missed }
+
+  claim result.0.size + result.1.size + shots.count(shot => outcome_of(layout, shot) is :jammed)
+    == shots.size
+
+  outcomes = parallel.map(shots, shot => outcome_of(layout, shot))
+  var successes = List<Shot>(), misses = List<Shot>()
   for i, shot in shots {
-    if outcomes[i] == wanted { kept.push(shot) }
+    match outcomes[i] {
+      :worked => successes.push(shot)
+      :missed => misses.push(shot)
+      :jammed => {}
+    }
   }
 
-  kept
+  (successes, misses)
 }
 
 fn nearest_miss(layout: Layout, shots: [Shot]) -> Shot {

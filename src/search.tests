@@ -6,9 +6,7 @@ fn search(layout: Layout, samples: SampleCount) -> Found {
   best_shot(layout, samples) else panic("some sample doesn't jam")
 }
 
-fn does_work(layout: Layout, shot: Shot) -> Bool {
-  is_success(layout, play(layout, shot.velocity()))
-}
+fn works(layout: Layout, shot: Shot) -> Bool { is_success(layout, play(layout, shot.velocity())) }
 
 test "the samples reach both edges of a marble and both ends of the speeds, and nothing else" {
   // The marble spans 4.17 degrees on each side of north.
@@ -39,13 +37,13 @@ test "a small, distant marble can be aimed at" {
 test "an easy shot is found, well away from the edges of what works" {
   layout = ring_with("marble red 0 0\nout red")
   found = search(layout, 400)
-  expect does_work(layout, found.shot) and survivals(layout, found.shot, 2.0) == 63
+  expect works(layout, found.shot) and survivals(layout, found.shot, 2.0) == 63
 }
 
 test "a steady shot is preferred to a gentler one that only just works" {
   layout = ring_with("marble red 0 0\nout red")
   (fragile, steady) = (Shot { aim: 0, speed: 720 }, Shot { aim: 0, speed: 1200 })
-  expect does_work(layout, fragile)
+  expect works(layout, fragile)
   expect steadiest(layout, [fragile, steady]) == steady
   expect steadiest(layout, [steady, fragile]) == steady
   expect steadiest(layout, [Shot { aim: 0, speed: 1300 }, steady]) == steady
@@ -54,14 +52,14 @@ test "a steady shot is preferred to a gentler one that only just works" {
 test "a target that's hidden behind another marble is reached through it" {
   layout = ring_with("marble blue 0 0\nmarble red 0 60\nout red\nstay blue")
   found = search(layout, 1000)
-  expect does_work(layout, found.shot)
+  expect works(layout, found.shot)
   expect play(layout, found.shot.velocity()).knocks[..2].map(knock => knock.struck) == [1, 2]
 }
 
 test "if nothing works, the nearest miss is returned" {
   layout = ring_with("marble red 0 0\nout red\nspeed 0.2 0.65")
   found = search(layout, 1000)
-  expect found.successes == 0 and not does_work(layout, found.shot)
+  expect found.successes == 0 and not works(layout, found.shot)
   expect found.shot.speed > 640
 }
 
@@ -75,7 +73,7 @@ test "the search agrees with a plain ranking of its samples" {
     )
   )
   samples = each(19, 101)
-  successes = sample_shots(layout, samples).filter(shot => does_work(layout, shot))
+  successes = sample_shots(layout, samples).filter(shot => works(layout, shot))
   ranked = successes.first_items((samples + 19) / 20).sorted_by(shot => {
     (-survivals(layout, shot), -survivals(layout, shot, 2.0), Int(shot.speed))
   })
