@@ -121,6 +121,7 @@ fn Offset.crossing(self, order: Int, level: F64, from: F64, to: F64) -> F64 {
   starts_below = @derivative(order, from) < level
   var low = from, high = to
   loop {
+    decreases Int(high.ordered_bits()) - Int(low.ordered_bits())
     invariant from <= low <= high <= to
 
     middle = 0.5 * (low + high)

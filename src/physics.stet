@@ -1,11 +1,11 @@
 // Plays a shot out, going straight from each knock to the next, until it comes to rest or jams.
-part forecast_proofs
+part forecast_proofs, jam_proofs
 
 import vectors { vec2 }
 import ./contact { first_contact }
 import ./layout { Layout, shooter }
 import ./motion { Roll, Vector }
-import ./run { Knock, Run }
+import ./run { Knock, Run, has_jam, knocks_between }
 import ./schedule { is_due, meeting, none_meet_before }
 
 // Two marbles part this fast or faster, in millimeters a second, if they have the energy. Without
@@ -39,6 +39,7 @@ spec fn keeps_friction(layout: Layout, knock: Knock) -> Bool {
 
 // `velocity` is the shooter's, as it leaves the hand.
 pub fn play(layout: Layout, velocity: Vector) -> Run {
+  claim terminates
   claim is_set_up(layout, velocity, result.first_rolls)
 
   // Each marble's path is unbroken, from the layout through its knocks to its last roll.
@@ -61,6 +62,7 @@ pub fn play(layout: Layout, velocity: Vector) -> Run {
   var run = Run(rolls), forecasts = List<Forecast>()
   add_forecasts(edit forecasts, layout, run, shooter, shooter)
   while next_to_play(forecasts, run.last_rolls) is some(next) {
+    decreases 100 * rolls.size * rolls.size + 1 - run.knocks.size
     invariant not run.is_jammed
     invariant every forecast in forecasts { forecast.time >= run.now() }
     invariant every roll in run.last_rolls { roll.start_time <= run.now() }
@@ -74,6 +76,7 @@ pub fn play(layout: Layout, velocity: Vector) -> Run {
       none_meet_before(layout, run.rolls_before(i), knock.time)
     }
 
+    proof knocks_are_few(run.knocks, rolls.size)
     spec old_rolls = run.last_rolls
     spec old_forecasts = forecasts
     proof nothing_is_sooner(layout, old_rolls, old_forecasts, next.time)
