@@ -34,9 +34,6 @@ proof fn few_on_marbles_below(knocks: [Knock], striker: Size, limit: Size) {
     spec on_last = knocks.count(knock => knock.striker == striker and knock.struck == limit - 1)
     prove knocks.count(knock => knock.striker == striker and knock.struck < limit)
       == knocks.count(knock => knock.striker == striker and knock.struck < limit - 1) + on_last
-    prove on_last <= 100 by {
-      prove on_last <= knocks_between(knocks, striker, limit - 1)
-      prove if striker == limit - 1 { on_last == 0 }
-    }
+    prove on_last <= 100 by { prove on_last <= knocks_between(knocks, striker, limit - 1) }
   }
 }
