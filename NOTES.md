@@ -1,12 +1,7 @@
 # Notes
 
 ## Open questions
-- **Is a marble that stops on the chalk in or out?** The spec doesn't say, and clubs differ. Here it's
-  neither: a target has to be wholly outside and a protected marble wholly inside, so a shot that's
-  called successful is a success under any house rule.
-- **Should the misjudged tries misplace the marbles too?** They vary only the aim and the strength. Where
-  marbles touch, a hair's gap changes the order of the knocks: one shot at a rack of 15 works in 63 of 63
-  tries, but on only 87 of 100 racks that were set with gaps of about 0.1 mm.
+None.
 
 ## Rules that must always hold
 1. Marbles never pass through each other, however fast the shot.
@@ -23,14 +18,18 @@
 10. Every shot either comes to rest or jams, and no two marbles knock more than 100 times on a card.
 
 ## Other rules
-- If no sample succeeds, the card shows the one whose marbles ended the least total distance from their
-  goals, and says that it fails. That doesn't mean that no shot exists.
+- A marble that stops on the chalk is neither in nor out, so it spoils a shot as a target or as a
+  protected marble.
+- If no sample succeeds, the card shows the one that didn't jam and whose marbles ended the least total
+  distance from their goals, and says that it fails. That doesn't mean that no shot exists.
 - The search has no randomness, so the same layout and options give the same card. It tries only aims
   that point at a marble, in hundredths of a degree, and speeds in whole mm/s. `--aim` and `--speed` are
   rounded to those, and needn't be within the layout's `speed` line.
 - At most one success for every 20 samples is compared for steadiness, spread evenly over them all.
-- The 63 misjudged tries include the intended shot, and have more small slips than large ones. A tie goes
-  to the shot that best survives twice the wobble, and then to the gentlest.
+  Samples that jam count among the 20. Misjudged tries that jam aren't in the "Jammed" line.
+- The 63 misjudged tries vary only the aim and the strength. They include the intended shot, and have more
+  small slips than large ones. A tie goes to the shot that best survives twice the wobble, and then to the
+  gentlest.
 - The shooter may be named in `out` or `stay`, but some other marble has to be a target. A target
   other than the shooter can't start outside the ring. A protected marble can, and must be knocked in.
 - The ground goes on past the chalk, so a marble that has left the ring can still knock or be knocked.

@@ -11,15 +11,31 @@ browser. The account is printed too.
     ./marbles examples/two-birds.txt card.svg --aim 13.2 --speed 1.5  # replay a shot of your own
 
 An aim is in degrees clockwise from the top of the card, and a speed is in m/s. The command exits with
-0 for a successful shot, 1 if the card shows a miss, 2 for bad input and 3 if the card can't be saved.
+0 for a successful shot, 1 if the card shows a miss, 2 for bad input or a jam, and 3 if the card can't be
+saved.
 
 A card replaces a file only if that's empty or begins with `<svg`, as every card does. Any other is left
 alone, with exit code 2, or 3 if it can't be read to find out. A link counts as what it leads to.
 
 The examples take under a second. Marbles that touch knock many times, so with the default 20,000
 samples a packed rack of 15 takes about 15 seconds and one of 100 takes minutes. Lower `--samples` there.
-A tiny marble that's squeezed between much larger ones can knock 100,000 times or more, even at the
-default bounce. Then one shot can take minutes, and its card can run to hundreds of megabytes.
+
+## Jams
+
+A shot jams if the same two marbles knock more than 100 times in it, whichever hits the other. That
+happens when a small marble is squeezed between much larger ones, and in a packed rack with little bounce.
+A jammed shot is played no further. It's never a success or the nearest miss, and a misjudged try that
+jams is one that didn't work. If any samples jam, the second line of the account and the card counts them:
+
+    4 of 12 sampled shots worked.
+    Jammed: 3 (the same two marbles knocked over 100 times).
+
+If the shot that you gave jams, or every sample does, the command exits with 2 and saves no card.
+
+To get out of a jam, leave a centimeter or so around the small marble, move it out of the line of the
+shot, or use marbles that are closer in size. A higher `bounce` can help too, if it's true of your marbles.
+So can a more glancing aim, or more `--samples` to find one. To learn which two marbles jam, try a shot with
+`--aim` and `--speed`, and the message names them.
 
 ## A layout
 
@@ -48,11 +64,11 @@ Lengths are in millimeters from the ring's center, with x to the right and y up.
 
 Marbles roll straight on level ground, slow at a steady rate and weigh according to their volume. Spin
 and hopping aren't modeled, and the misjudged tries never misplace a marble, so try a card on real ground
-before you hand it out.
+before you hand it out. A marble that stops on the chalk is neither in nor out.
 
 ## How sure it is
 
-**Proved,** for every run that finishes. That a shot comes to rest is only tested.
+**Proved,** for every run that doesn't crash.
 - *The layout.* Its marbles start clear of each other, to a billionth of a millimeter. Each has its own
   name, and at least one is a target. That they're the ones in the file is only tested.
 - *Rolling.* A marble's position, velocity and resting place follow the laws of steady braking to within
@@ -64,15 +80,19 @@ before you hand it out.
   with the layout's friction. The verdict judges the end of that path.
 - *Knocks.* In every shot that's tried, knocks are recorded in time order, and each is the very next
   contact that the collision solver finds among all the marbles. No pair is overlooked, and no contact is
-  left when the shot ends. The solver's search never stops at a time that its own measure calls a new
-  overlap, deeper than a graze. That it finds every contact isn't proved, so neither is all of "marbles
-  never pass through each other", or that a knock is never repeated. Both are checked, as below.
+  left when the shot ends, unless it jams. The solver's search never stops at a time that its own measure
+  calls a new overlap, deeper than a graze. That it finds every contact isn't proved, so neither is all of
+  "marbles never pass through each other", or that a knock is never repeated. Both are checked, as below.
+- *Jams.* Every shot ends: either it jams, or no contact is left and the marbles roll to rest. It jams just
+  when two marbles have knocked 101 times, and no knock follows that one. No sample or try that jams is
+  counted as working. A card's shot never jams, so no two marbles knock more than 100 times in it.
 - *The verdict.* It's "Successful shot" exactly when every target ends wholly outside the ring and every
   protected marble wholly inside.
-- *The search.* It takes as many samples as you ask for, and the printed count is of those that succeed.
-  It returns a success if there is one. It compares the first successes, one for every 20 samples, and
-  none of those survives more of the 63 misjudged tries than the shot that it returns. The count of
-  those tries is right too. Where the samples and the tries are aimed is only tested.
+- *The search.* It takes as many samples as you ask for, and the printed counts are of those that succeed
+  and those that jam. It returns a success if there is one, never a shot that jams, and nothing only if
+  they all jam. It compares the first successes, one for every 20 samples, and none of those survives more
+  of the 63 misjudged tries than the shot that it returns. The count of those tries is right too. Where
+  the samples and the tries are aimed is only tested.
 - *The account.* Line N tells knock N, with its two marbles, its time and its closing speed, and there
   are as many of those lines as knocks. The saved card, the printed account and the choice between
   success and miss for the exit code all come from one run: that of the shot that the search returned or
@@ -93,11 +113,12 @@ If the check fails, the program stops and saves no card.
 - Collision times, against formulas, small time steps and pairs that are built to just clip each other.
 - What a knock does: momentum, energy, bounce, weight by volume, and which marble hits the other.
 - That no shot rolls its marbles further than the shooter's energy allows.
-- That the check above refuses spoiled runs, and passes on random crowds and packed racks. The distance
-  to a segment, which it shares with the solver, is tested by itself.
+- That the check above refuses spoiled runs, and passes on random crowds and packed racks, or on their
+  knocks so far if they jam. The distance to a segment, which it shares with the solver, is tested by
+  itself.
 - That a shot plays the same in any order of the layout's lines, and which knock of an instant is first.
 - How ties between steady shots are broken, and which miss is the nearest.
-- Links, pipes and devices at CARD, and the messages and exit codes when a file is refused.
+- Links, pipes and devices at CARD, and the messages and exit codes for a jam or a file that's refused.
 - Reading layouts, the rest of the account's wording, and the drawing.
 - That the replay shows the simulated positions, and that each row of the card matches its printed line
   and lights up as its two marbles touch.
