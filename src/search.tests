@@ -100,7 +100,13 @@ test "samples that jam are counted, and are never the nearest miss" (seed: u32) 
   var rng = random.new(seed)
 
   // No sample is hard enough to get out of this ring.
-  layout = Layout { ..squeeze(edit rng), ring_radius: 5000.0, fastest: 600 }
+  var layout = Layout { ..squeeze(edit rng), ring_radius: 5000.0, fastest: 600 }
+
+  // Facing north, the first sample only grazes the small marble. Facing south, it hits it full.
+  if rng.chance(0.5) {
+    for edit marble in layout.marbles { marble.start = marble.start * -1.0 }
+  }
+
   samples = 1 + rng.below(8)
   runs = sample_shots(layout, samples).map(shot => play(layout, shot.velocity()))
   finished = runs.filter(run => longest_rattle(run.knocks) <= 100)
