@@ -10,12 +10,15 @@ None.
    ends inside.
 4. Of the shots that were compared, I get the one that most often survives being slightly misjudged,
    and never a miss if a success was found.
-5. The aim and strength on the card are exactly those of the shot that it replays and describes.
+5. The spot, aim and strength on the card are exactly those of the shot that it replays and describes.
+   Typing them back in gives the same knocks, endings and tries. So does fixing the shooter at the
+   printed x and y.
 6. How a shot plays out doesn't depend on the order of the layout's lines, or on the marbles' names.
 7. No knock adds energy.
 8. Saving a card never destroys a file that isn't empty or an SVG.
 9. No card shows a shot that was cut short, and no such shot is counted as working.
 10. Every shot either comes to rest or jams, and no two marbles knock more than 100 times on a card.
+11. No sample, try or card starts an edge shooter anywhere but on an open spot, wholly outside the ring.
 
 ## Other rules
 - A marble that stops on the chalk is neither in nor out, so it spoils a shot as a target or as a
@@ -25,6 +28,11 @@ None.
 - The search has no randomness, so the same layout and options give the same card. It tries only aims
   that point at a marble, in hundredths of a degree, and speeds in whole mm/s. `--aim` and `--speed` are
   rounded to those, and needn't be within the layout's `speed` line.
+- The open spots take turns at being sampled, so none gets two samples more than another. The turns jump
+  around the ring, so that a few samples, or the first successes, don't all come from one side of it.
+- A spot or an arc's end is written without a decimal point, so `90.0` is refused.
+- `--aim` needs `--spot` even if only one spot is open. A `--spot` that's on several marbles names them all.
+- The picture marks every allowed spot, even one that a marble blocks or that `--spot` leaves out.
 - At most one success for every 20 samples is compared for steadiness, spread evenly over them all.
   Samples that jam count among the 20. Misjudged tries that jam aren't in the "Jammed" line.
 - The 63 misjudged tries vary only the aim and the strength. They include the intended shot, and have more
