@@ -6,6 +6,9 @@ const gravity = 9810.0
 // In millimeters a second.
 pub type Speed = Int where 10 <= it <= 10_000
 
+// A place on the ring's edge, in degrees clockwise from the top.
+pub type Spot = Int where 0 <= it <= 359
+
 pub type Goal = leave | stay | free
 
 // The ring's center is at (0, 0), with x to the right and y up the card.
@@ -25,12 +28,23 @@ pub data Layout {
   fastest: Speed = 2500,
   aim_wobble: F64 = 0.5,     // How many degrees the player's aim may be off, either way.
   speed_wobble: F64 = 10.0,  // The same for the speed, in percent.
+
+  // The spots that an edge shooter is allowed, or none for a fixed shooter. An edge shooter's
+  // `start` means nothing until `edge.set_down` has put it on one of them.
+  allowed_spots: List<Spot>? = none,
 } where marbles.size > shooter, 25.0 <= ring_radius <= 5000.0, slowest <= fastest
 
 pub fn Layout.braking(self) -> F64 { @friction * gravity }
 
 // All marbles are of the same glass, and only the ratio of two masses matters.
 pub fn Marble.mass(self) -> F64 { @radius * @radius * @radius }
+
+// Marbles that were meant to touch may overlap by this much once their positions are floats.
+const rounding = 1e-9
+
+pub fn Marble.overlaps(self, other: Marble) -> Bool {
+  (@start - other.start).length() < @radius + other.radius - rounding
+}
 
 pub type Place = inside | on_the_line | outside
 

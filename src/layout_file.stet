@@ -5,9 +5,6 @@ import ./layout { Goal, Layout, Marble, Speed, place_of, shooter }
 // `line` is none for a mistake in the layout as a whole.
 pub data Mistake { line: Int? = none, message: Text }
 
-// Marbles that were meant to touch may overlap by this much once their positions are floats.
-const rounding = 1e-9
-
 table Keyword | usage: Str                | repeats: Bool {
   title       | "title WORDS"             | false
   ring        | "ring DIAMETER"           | false
@@ -168,7 +165,7 @@ fn add_marble(edit layout: Layout, take marble: Marble) {
       fail Mistake { message: "two marbles are named {marble.name}" }
     }
 
-    if (other.start - marble.start).length() < other.radius + marble.radius - rounding {
+    if other.overlaps(marble) {
       fail Mistake { message: "{marble.name} overlaps {other.name}" }
     }
   }

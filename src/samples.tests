@@ -1,6 +1,7 @@
 // Layouts that several modules' tests share.
 import random
 import vectors { vec2 }
+import ./edge { Arc, spots_in }
 import ./layout { Layout, Marble }
 import ./layout_file
 import ./motion { Vector }
@@ -12,6 +13,11 @@ pub fn ring_with(lines: Str) -> Layout {
   layout_file.parse("ring 400\nshooter taw 0 -220\n{lines}") catch mistake {
     panic("{mistake.message}")
   }
+}
+
+// The same, but taw may start from any spot in `arcs`.
+pub fn edge_ring_with(lines: Str, arcs: [Arc] = []) -> Layout {
+  Layout { ..ring_with(lines), allowed_spots: spots_in(arcs) }
 }
 
 // Returns up to 12 crowded marbles of mixed sizes, many of them touching, on any ground.
