@@ -10,6 +10,11 @@ pub fn verdict(attempt: Attempt) -> Str {
   if attempt.is_success { "Successful shot" } else { "This shot fails" }
 }
 
+pub fn starting_place(attempt: Attempt) -> Text {
+  start = attempt.layout.marbles[shooter].start
+  "x {start.x.to_fixed(1)}, y {start.y.to_fixed(1)}"
+}
+
 pub fn bearing(attempt: Attempt) -> Text { "{attempt.shot.degrees().to_fixed(2)}°" }
 
 pub fn strength(attempt: Attempt) -> Text { meters_a_second(F64(attempt.shot.speed)) }
@@ -105,19 +110,23 @@ pub fn endings(attempt: Attempt) -> List<Ending> {
 
 // The whole account, for a terminal.
 pub fn report(attempt: Attempt) -> List<Text> {
-  // After the four lines about the shot, line N is knock N. Only the endings follow them.
-  claim result.size == 4 + attempt.run.knocks.size + endings(attempt).size
+  // After the lines about the shot, line N is knock N. Only the endings follow them.
+  spec heading_size = if attempt.shot.spot is none { 4 } else { 5 }
+  claim result.size == heading_size + attempt.run.knocks.size + endings(attempt).size
   claim result[0] == "{verdict(attempt)}."
   claim every i, told in entries(attempt) {
-    result[4 + i] == "{i + 1}. {told.time}: {told.event} at {told.speed}"
+    result[heading_size + i] == "{i + 1}. {told.time}: {told.event} at {told.speed}"
   }
 
-  var lines: List<Text> = [
-    "{verdict(attempt)}.",
-    "Aim {bearing(attempt)}: {aim_hint(attempt)}.",
-    "Strength {strength(attempt)}: {strength_hint(attempt)}.",
-    "{survival(attempt)} ({wobble(attempt)}).",
-  ]
+  var lines: List<Text> = ["{verdict(attempt)}."]
+  if attempt.shot.spot is some(spot) {
+    name = attempt.layout.marbles[shooter].name
+    lines.push("Spot {spot}°: set {name} down at {starting_place(attempt)}.")
+  }
+
+  lines.push("Aim {bearing(attempt)}: {aim_hint(attempt)}.")
+  lines.push("Strength {strength(attempt)}: {strength_hint(attempt)}.")
+  lines.push("{survival(attempt)} ({wobble(attempt)}).")
   for index, each in entries(attempt) {
     lines.push("{index + 1}. {each.time}: {each.event} at {each.speed}")
   }

@@ -1,4 +1,5 @@
-import ./samples { ring_with }
+import ./layout_file
+import ./samples { edge_ring_with, ring_with }
 import ./shot { Shot }
 
 test "a success is told from the aim to where each marble ends" {
@@ -61,4 +62,14 @@ test "a shot at a triangle is told the same, whichever of its far corners is lis
   }) else panic("two accounts")
 
   expect one == other
+}
+
+test "a shot from a spot is told as a fixed shooter's would be there, with one more line" {
+  rest = "marble red 0 0\nmarble blue 40 -30\nout red\nwobble 4 10"
+  (spot, x, y) = each((0, "0.0", "209.0"), (180, "0.0", "-209.0"), (291, "-195.1", "74.9"))
+  shot = Shot { aim: (spot + 181) % 360 * 100, speed: each(300, 800) }
+
+  var lines = report(Attempt(edge_ring_with(rest), Shot { ..shot, spot }))
+  expect lines.remove(1) == "Spot {spot}°: set taw down at x {x}, y {y}."
+  expect lines == report(Attempt(layout_file.parse("ring 400\nshooter taw {x} {y}\n{rest}"), shot))
 }

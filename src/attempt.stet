@@ -1,5 +1,6 @@
 // The one shot that a card is about. All that the card says comes from here.
 import ./audit { is_sound }
+import ./edge { set_down }
 import ./judge { all_goals_met }
 import ./layout { Layout }
 import ./physics { play }
@@ -7,6 +8,7 @@ import ./run { Run, has_jam }
 import ./shot { Shot }
 import ./steadiness { misjudged_outcomes }
 
+// The layout has its shooter on the shot's spot.
 pub type Attempt {
   pub readonly layout: Layout,
   pub readonly shot: Shot,
@@ -26,13 +28,17 @@ pub type Attempt {
 // The names of the two marbles that knocked too often.
 pub data Jam { striker: Text, struck: Text }
 
-pub fn Attempt.new(layout: Layout, shot: Shot) -> Attempt {
-  claim fails == has_jam(play(layout, shot.velocity()).knocks)
-  claim if succeeds { identical(result.layout, layout) and result.shot == shot }
-  claim if succeeds { identical(result.run, play(layout, shot.velocity())) }
-  claim if succeeds { is_sound(layout, result.run) }
-  claim if succeeds { result.misjudged == misjudged_outcomes(layout, shot) }
+pub fn Attempt.new(given: Layout, shot: Shot) -> Attempt {
+  claim fails == has_jam(play(set_down(given, shot.spot), shot.velocity()).knocks)
+  claim if succeeds {
+    identical(result.layout, set_down(given, shot.spot)) and result.shot == shot
+  }
 
+  claim if succeeds { identical(result.run, play(result.layout, shot.velocity())) }
+  claim if succeeds { is_sound(result.layout, result.run) }
+  claim if succeeds { result.misjudged == misjudged_outcomes(given, shot) }
+
+  layout = set_down(given, shot.spot)
   run = play(layout, shot.velocity())
   if run.is_jammed {
     last = run.knocks.last() else panic("a jam takes knocks")
@@ -47,5 +53,5 @@ pub fn Attempt.new(layout: Layout, shot: Shot) -> Attempt {
   }
 
   is_success = judge.is_success(layout, run)
-  Attempt { layout, shot, run, is_success, misjudged: misjudged_outcomes(layout, shot) }
+  Attempt { layout, shot, run, is_success, misjudged: misjudged_outcomes(given, shot) }
 }

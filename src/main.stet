@@ -7,6 +7,7 @@ import ./account
 import ./attempt { Attempt }
 import ./audit { is_sound }
 import ./card
+import ./edge { set_down }
 import ./judge { all_goals_met }
 import ./layout { Layout }
 import ./layout_file { Mistake }
@@ -175,7 +176,7 @@ fn run(options: Options) -> Exit {
   // The card is of the shot that was picked for the layout that was read, and it passed the audit.
   claim before card.draw(drawn, caption) {
     any read_layout(_) returned given {
-      identical(drawn.layout, given)
+      identical(drawn.layout, set_down(given, drawn.shot.spot))
         and pick_shot(options, given) returns picked
         and picked.0 == drawn.shot
         and picked.1 == caption

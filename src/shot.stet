@@ -1,7 +1,7 @@
 // A shot is counted in the units that the card prints. A chain of knocks magnifies tiny changes, so
 // a shot that was rounded for printing might not be the one that worked.
 import vectors { vec2 }
-import ./layout { Speed }
+import ./layout { Speed, Spot }
 import ./motion { Vector }
 
 pub const full_turn = 36_000
@@ -9,14 +9,15 @@ pub const full_turn = 36_000
 // In hundredths of a degree, clockwise from the top of the card.
 pub type Aim = Int where 0 <= it < full_turn
 
-pub data Shot { aim: Aim, speed: Speed }
+// `spot` is none for a fixed shooter.
+pub data Shot { aim: Aim, speed: Speed, spot: Spot? = none }
 
-pub fn Shot.nearest(degrees: F64, meters_a_second: F64) -> Shot {
+pub fn Shot.nearest(degrees: F64, meters_a_second: F64, spot: Spot? = none) -> Shot {
   require 0.0 <= degrees <= 360.0, 0.01 <= meters_a_second <= 10.0
 
   aim = (degrees * 100.0).round().to_int() else panic("the aim is in range")
   speed = (meters_a_second * 1000.0).round().to_int() else panic("the speed is in range")
-  Shot { aim: aim % full_turn, speed }
+  Shot { aim: aim % full_turn, speed, spot }
 }
 
 pub fn Shot.degrees(self) -> F64 { F64(@aim) / 100.0 }
@@ -35,7 +36,7 @@ test "an aim is a compass bearing" {
 test "a shot that's printed and typed in again is the same shot" (shot: Shot) {
   degrees = shot.degrees().to_fixed(2).to_float() else panic("a number")
   speed = (F64(shot.speed) / 1000.0).to_fixed(3).to_float() else panic("a number")
-  expect Shot.nearest(degrees, speed) == shot
+  expect Shot.nearest(degrees, speed, shot.spot) == shot
 }
 
 expect Shot.nearest(359.999, 1.0) == Shot { aim: 0, speed: 1000 }

@@ -1,4 +1,5 @@
 // How well a shot survives being misjudged.
+import ./edge { set_down }
 import ./judge { all_goals_met, is_success }
 import ./layout { Layout }
 import ./motion { Vector }
@@ -13,15 +14,20 @@ pub const rows = 2 * speed_steps + 1
 const tries = rows * columns
 
 // Returns whether each shot of the grid succeeds, in rows from the hardest to the softest, each
-// from left to right. The largest slips are `scale` times the layout's wobble.
+// from left to right. The largest slips are `scale` times the layout's wobble. All of them
+// start from the shot's own spot.
 pub fn misjudged_outcomes(layout: Layout, shot: Shot, scale: F64 = 1.0) -> List<Bool> {
   claim result.size == 63
   claim every index, works in result {
-    works == all_goals_met(layout, play(layout, misjudged_velocity(layout, shot, scale, index)))
+    works == all_goals_met(
+      layout,
+      play(set_down(layout, shot.spot), misjudged_velocity(layout, shot, scale, index)),
+    )
   }
 
+  ready = set_down(layout, shot.spot)
   List.filled_by(tries, index => {
-    is_success(layout, play(layout, misjudged_velocity(layout, shot, scale, index)))
+    is_success(layout, play(ready, misjudged_velocity(layout, shot, scale, index)))
   })
 }
 
