@@ -1,9 +1,10 @@
-// Samples aims and strengths, and picks the success that best survives being misjudged.
+// Samples spots, aims and strengths, and picks the success that best survives being misjudged.
 import parallel
+import ./edge { set_down }
 import ./judge { all_goals_met, is_success, shortfall }
-import ./layout { Layout, shooter }
+import ./layout { Layout, Spot, shooter }
 import ./physics { play }
-import ./run { has_jam }
+import ./run { Run, has_jam }
 import ./shot { Aim, Shot, full_turn, heading }
 import ./steadiness { survivals }
 
@@ -18,8 +19,8 @@ pub data Found { shot: Shot, successes: Int, jams: Size }
 type Outcome = worked | missed | jammed
 
 // Returns the nearest miss if no sample succeeds, and none if they all jam.
-pub fn best_shot(layout: Layout, samples: SampleCount) -> Found? {
-  spec sampled = sample_shots(layout, samples)
+pub fn best_shot(layout: Layout, samples: SampleCount, spots: [Spot?] = [none]) -> Found? {
+  spec sampled = sample_shots(layout, samples, spots)
   spec working = sampled.filter(shot => outcome_of(layout, shot) is :worked)
   claim sampled.size == samples
   claim (result is none) == sampled.all(shot => outcome_of(layout, shot) is :jammed)
@@ -44,7 +45,7 @@ pub fn best_shot(layout: Layout, samples: SampleCount) -> Found? {
     result is some(found) and survivals(layout, shot) <= survivals(layout, found.shot)
   }
 
-  shots = sample_shots(layout, samples)
+  shots = sample_shots(layout, samples, spots)
   (successes, misses) = sort_out(layout, shots)
   jam_count = shots.size - successes.size - misses.size
   if jam_count == shots.size { return none }
@@ -58,11 +59,17 @@ pub fn best_shot(layout: Layout, samples: SampleCount) -> Found? {
   Found { shot, successes: successes.size, jams: jam_count }
 }
 
-fn outcome_of(layout: Layout, shot: Shot) -> Outcome {
-  claim (result is :worked) == all_goals_met(layout, play(layout, shot.velocity()))
-  claim (result is :jammed) == has_jam(play(layout, shot.velocity()).knocks)
+fn play_shot(layout: Layout, shot: Shot) -> Run {
+  // A fixed shooter is in place already, which saves copying the layout for every sample.
+  if layout.allowed_spots is none and shot.spot is none { return play(layout, shot.velocity()) }
+  play(set_down(layout, shot.spot), shot.velocity())
+}
 
-  run = play(layout, shot.velocity())
+fn outcome_of(layout: Layout, shot: Shot) -> Outcome {
+  claim (result is :worked) == all_goals_met(layout, play_shot(layout, shot))
+  claim (result is :jammed) == has_jam(play_shot(layout, shot).knocks)
+
+  run = play_shot(layout, shot)
   if run.is_jammed { :jammed } else if is_success(layout, run) { :worked } else { :missed }
 }
 
@@ -90,7 +97,7 @@ fn sort_out(layout: Layout, shots: [Shot]) -> (List<Shot>, List<Shot>) {
 fn nearest_miss(layout: Layout, shots: [Shot]) -> Shot {
   claim shots.has(result)
 
-  shortfalls = parallel.map(shots, shot => shortfall(layout, play(layout, shot.velocity())))
+  shortfalls = parallel.map(shots, shot => shortfall(layout, play_shot(layout, shot)))
   shots[shortfalls.find_min_by(distance => distance) else panic("there's at least one shot")]
 }
 
@@ -130,15 +137,29 @@ fn most_surviving(layout: Layout, shots: [Shot], scale: F64) -> List<Shot> {
 const aim_stride = 0.7548776662466927
 const speed_stride = 0.5698402909980532
 
-fn sample_shots(layout: Layout, count: SampleCount) -> List<Shot> {
+// The golden ratio does the same for a circle.
+const spot_stride = 0.6180339887498949
+
+// The spots take turns, so that any first part of the samples is spread over them evenly too.
+fn sample_shots(layout: Layout, count: SampleCount, spots: [Spot?] = [none]) -> List<Shot> {
+  require not spots.is_empty()
+
   claim result.size == count
   claim every shot in result { layout.slowest <= shot.speed <= layout.fastest }
 
-  aims = aims_at_marbles(layout)
+  turns = spots.sorted_by(spot => (F64(spot else 0) * spot_stride).floor_mod(1.0))
+  aims = parallel.map(turns.first_items(count), spot => aims_at_marbles(set_down(layout, spot)))
+  rounds = count.ceil_div(turns.size)
   speed_count = layout.fastest - layout.slowest + 1
-  List.filled_by(count, i => Shot {
-    aim: aims[spread(i, aim_stride, aims.size)],
-    speed: layout.slowest + spread(i, speed_stride, speed_count),
+  List.filled_by(count, i => {
+    // Each spot has its own unbroken run of the sequence. Every nth item wouldn't cover the square.
+    turn = i % turns.size
+    index = turn * rounds + i / turns.size
+    Shot {
+      spot: turns[turn],
+      aim: aims[turn][spread(index, aim_stride, aims[turn].size)],
+      speed: layout.slowest + spread(index, speed_stride, speed_count),
+    }
   })
 }
 

@@ -1,12 +1,15 @@
 import random
+import ./edge { Arc, open_spots }
 import ./layout_file
-import ./samples { longest_rattle, ring_with, squeeze }
+import ./samples { edge_ring_with, longest_rattle, ring_with, squeeze }
 
 fn search(layout: Layout, samples: SampleCount) -> Found {
   best_shot(layout, samples) else panic("some sample doesn't jam")
 }
 
-fn works(layout: Layout, shot: Shot) -> Bool { is_success(layout, play(layout, shot.velocity())) }
+fn works(layout: Layout, shot: Shot) -> Bool {
+  is_success(layout, play(set_down(layout, shot.spot), shot.velocity()))
+}
 
 test "the samples reach both edges of a marble and both ends of the speeds, and nothing else" {
   // The marble spans 4.17 degrees on each side of north.
@@ -117,4 +120,77 @@ test "samples that jam are counted, and are never the nearest miss" (seed: u32) 
 
   expect found.successes == 0 and found.jams == samples - finished.size
   expect play(layout, found.shot.velocity()) == finished.min_by(run => shortfall(layout, run))
+}
+
+test "each open spot gets its share of the samples, aimed at a marble from there" {
+  layout = edge_ring_with("marble red 30 60\nmarble post 0 214\nout red", [
+    Arc { from: 350, to: 10 },
+    Arc { from: 180, to: 180 },
+  ])
+  open = open_spots(layout)
+  expect open == [5, 6, 7, 8, 9, 10, 180, 350, 351, 352, 353, 354, 355]
+
+  samples = each(1, 12, 13, 14, 200)
+  shots = sample_shots(layout, samples, open)
+  shares = open.map(spot => shots.count(shot => shot.spot == spot))
+  expect shares.sum() == samples
+  expect shares.all(share => samples / 13 <= share <= (samples + 12) / 13)
+  for shot in shots {
+    hard = heading(shot.degrees()) * 5000.0
+    expect not play(set_down(layout, shot.spot), hard).knocks.is_empty()
+  }
+}
+
+test "a few samples, or the first few of many, come from all round the ring" {
+  layout = edge_ring_with("marble red 0 0\nout red")
+  shots = sample_shots(layout, each(12, 400), open_spots(layout))
+  expect Set.of(shots[..12].filter_map(shot => shot.spot).map(spot => spot / 60)).size == 6
+}
+
+// Every 53rd item of the sequence has nearly the same aim, and every 93rd the same speed.
+test "each spot's samples cover its aims and the speeds, however many spots there are" {
+  spots = each(53, 93)
+  layout = edge_ring_with("marble red 0 0\nout red\nspeed 1 2", [Arc { from: 10, to: 9 + spots }])
+  var quarters = Set<(Spot, Bool, Bool)>()
+  for shot in sample_shots(layout, 12 * spots, open_spots(layout)) {
+    spot = shot.spot else panic("an edge shooter's shot has a spot")
+    quarters.add((spot, shot.aim < (spot + 180) * 100, shot.speed < 1500))
+  }
+
+  expect quarters.size == 4 * spots
+}
+
+test "one open spot is sampled and searched as a shooter that's fixed there is" {
+  rest = "marble blue 0 0\nmarble red 10 60\nout red\nstay blue"
+  layout = edge_ring_with(rest, [Arc { from: 185, to: 185 }])
+  fixed = layout_file.parse("ring 400\nshooter taw -18.2 -208.2\n{rest}")
+  samples = each(1, 300)
+  expect sample_shots(layout, samples, open_spots(layout))
+    == sample_shots(fixed, samples).map(shot => Shot { ..shot, spot: 185 })
+
+  found = search(fixed, samples)
+  expect best_shot(layout, samples, open_spots(layout))
+    == Found { ..found, shot: Shot { ..found.shot, spot: 185 } }
+}
+
+test "successes from all spots are ranked together, and so are misses" {
+  (speeds, has_success) = each(("0.2 2.5", true), ("0.2 0.4", false))
+  layout = edge_ring_with("marble red 30 60\nout red\nwobble 3 20\nspeed {speeds}", [
+    Arc { from: 20, to: 22 },
+    Arc { from: 200, to: 202 },
+  ])
+  shots = sample_shots(layout, 200, open_spots(layout))
+  successes = shots.filter(shot => works(layout, shot))
+  expect successes.is_empty() != has_success
+
+  ranked = if has_success {
+    successes.first_items(10).sorted_by(shot => {
+      (-survivals(layout, shot), -survivals(layout, shot, 2.0), Int(shot.speed))
+    })
+  } else {
+    shots.sorted_by(shot => shortfall(layout, play(set_down(layout, shot.spot), shot.velocity())))
+  }
+
+  expect best_shot(layout, 200, open_spots(layout))
+    == Found { shot: ranked[0], successes: successes.size, jams: 0 }
 }
