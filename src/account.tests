@@ -66,7 +66,7 @@ test "a shot at a triangle is told the same, whichever of its far corners is lis
 
 test "a shot from a spot is told as a fixed shooter's would be there, with one more line" {
   rest = "marble red 0 0\nmarble blue 40 -30\nout red\nwobble 4 10"
-  (spot, x, y) = each((0, "0.0", "209.0"), (180, "0.0", "-209.0"), (291, "-195.1", "74.9"))
+  (spot, x, y) = each((i32(0), "0.0", "209.0"), (180, "0.0", "-209.0"), (291, "-195.1", "74.9"))
   shot = Shot { aim: (spot + 181) % 360 * 100, speed: each(300, 800) }
 
   var lines = report(Attempt(edge_ring_with(rest), Shot { ..shot, spot }))

@@ -18,7 +18,7 @@ fn Arc.has(self, spot: Spot) -> Bool {
 // Returns each spot once, in order. With no arcs, all are allowed.
 pub fn spots_in(arcs: [Arc]) -> List<Spot> {
   var spots = List<Spot>()
-  for spot in 0..360 {
+  for spot in i32(0)..360 {
     if arcs.is_empty() or arcs.any(arc => arc.has(spot)) { spots.push(spot) }
   }
 

@@ -60,7 +60,7 @@ test "a spot is open just if a layout could fix the shooter at its printed x and
   }
 
   open = open_spots(layout)
-  for spot in 0..360 {
+  for spot in i32(0)..360 {
     start = shooter_on(layout, spot).start
     expect (start.length() - (diameter + size) / 2.0 - 1.0).abs() < 0.071
 

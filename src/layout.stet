@@ -7,7 +7,7 @@ const gravity = 9810.0
 pub type Speed = Int where 10 <= it <= 10_000
 
 // A place on the ring's edge, in degrees clockwise from the top.
-pub type Spot = Int where 0 <= it <= 359
+pub type Spot = i32 where 0 <= it <= 359
 
 pub type Goal = leave | stay | free
 

@@ -180,7 +180,7 @@ fn aims_at_marbles(layout: Layout) -> List<Aim> {
       offset.dot(direction) > 0.0 and offset.cross(direction).abs() < marble.radius + hand.radius
     })
 
-    if is_on_a_marble { aims.push(aim) }
+    if is_on_a_marble { aims.push(i32(aim)) }
   }
 
   aims

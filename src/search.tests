@@ -149,7 +149,7 @@ test "a few samples, or the first few of many, come from all round the ring" {
 
 // Every 53rd item of the sequence has nearly the same aim, and every 93rd the same speed.
 test "each spot's samples cover its aims and the speeds, however many spots there are" {
-  spots = each(53, 93)
+  spots = each(i32(53), 93)
   layout = edge_ring_with("marble red 0 0\nout red\nspeed 1 2", [Arc { from: 10, to: 9 + spots }])
   var quarters = Set<(Spot, Bool, Bool)>()
   for shot in sample_shots(layout, 12 * spots, open_spots(layout)) {

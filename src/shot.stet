@@ -7,9 +7,9 @@ import ./motion { Vector }
 pub const full_turn = 36_000
 
 // In hundredths of a degree, clockwise from the top of the card.
-pub type Aim = Int where 0 <= it < full_turn
+pub type Aim = i32 where 0 <= it < full_turn
 
-// `spot` is none for a fixed shooter.
+// `spot` is none for a fixed shooter. It and `aim` are 32 bits, since a search holds millions.
 pub data Shot { aim: Aim, speed: Speed, spot: Spot? = none }
 
 pub fn Shot.nearest(degrees: F64, meters_a_second: F64, spot: Spot? = none) -> Shot {
@@ -17,7 +17,7 @@ pub fn Shot.nearest(degrees: F64, meters_a_second: F64, spot: Spot? = none) -> S
 
   aim = (degrees * 100.0).round().to_int() else panic("the aim is in range")
   speed = (meters_a_second * 1000.0).round().to_int() else panic("the speed is in range")
-  Shot { aim: aim % full_turn, speed, spot }
+  Shot { aim: i32(aim % full_turn), speed, spot }
 }
 
 pub fn Shot.degrees(self) -> F64 { F64(@aim) / 100.0 }
