@@ -9,6 +9,8 @@ pub type Speed = Int where 10 <= it <= 10_000
 // A place on the ring's edge, in degrees clockwise from the top.
 pub type Spot = i32 where 0 <= it <= 359
 
+pub fn parse_spot(word: Str) -> Spot? { Spot.of(try word.to_int()) }
+
 pub type Goal = leave | stay | free
 
 // The ring's center is at (0, 0), with x to the right and y up the card.
@@ -33,6 +35,9 @@ pub data Layout {
   // `start` means nothing until `edge.set_down` has put it on one of them.
   allowed_spots: List<Spot>? = none,
 } where marbles.size > shooter, 25.0 <= ring_radius <= 5000.0, slowest <= fastest
+
+// False for an edge shooter, which has no place of its own.
+pub fn Layout.is_fixed(self, marble: Int) -> Bool { marble != shooter or @allowed_spots is none }
 
 pub fn Layout.braking(self) -> F64 { @friction * gravity }
 

@@ -1,21 +1,23 @@
 // Reads a layout from the text format that README.md describes.
 import vectors { vec2 }
-import ./layout { Goal, Layout, Marble, Speed, place_of, shooter }
+import ./edge { Arc, spots_in }
+import ./layout { Goal, Layout, Marble, Speed, Spot, parse_spot, place_of, shooter }
 
 // `line` is none for a mistake in the layout as a whole.
 pub data Mistake { line: Int? = none, message: Text }
 
-table Keyword | usage: Str                | repeats: Bool {
-  title       | "title WORDS"             | false
-  ring        | "ring DIAMETER"           | false
-  shooter     | "shooter NAME X Y [SIZE]" | false
-  marble      | "marble NAME X Y [SIZE]"  | true
-  out         | "out NAME..."             | true
-  stay        | "stay NAME..."            | true
-  friction    | "friction SHARE"          | false
-  bounce      | "bounce SHARE"            | false
-  speed       | "speed SLOWEST FASTEST"   | false
-  wobble      | "wobble DEGREES PERCENT"  | false
+table Keyword | usage: Str               | repeats: Bool {
+  title       | "title WORDS"            | false
+  ring        | "ring DIAMETER"          | false
+  shooter     | "shooter NAME X Y [SIZE], or shooter NAME edge [SIZE]" | false
+  marble      | "marble NAME X Y [SIZE]" | true
+  out         | "out NAME..."            | true
+  stay        | "stay NAME..."           | true
+  friction    | "friction SHARE"         | false
+  bounce      | "bounce SHARE"           | false
+  speed       | "speed SLOWEST FASTEST"  | false
+  wobble      | "wobble DEGREES PERCENT" | false
+  arc         | "arc FROM TO"            | true
 }
 
 // The ranges take in any real game, and keep rounding far smaller than a graze.
@@ -39,6 +41,11 @@ fn parse_speed(word: Str) -> Speed {
   (Quantity.speed.parse(word) * 1000.0).round().to_int() else panic("its range was checked")
 }
 
+fn parse_arc_end(word: Str) -> Spot {
+  parse_spot(word)
+    else fail Mistake { message: "an arc's end must be a whole number from 0 to 359, not {word}" }
+}
+
 type Line { number: Int, keyword: Keyword, words: List<Text> }
 
 fn Line.misused(self) -> Mistake { Mistake { message: "expected: {@keyword.usage}" } }
@@ -51,11 +58,29 @@ fn Line.marble(self) -> Marble {
   Marble { ..marble, radius: Quantity.size.parse(size) / 2.0 }
 }
 
+fn Line.is_on_the_edge(self) -> Bool { @words.get(1) == "edge" }
+
+fn Line.shooter(self) -> Marble {
+  if not @is_on_the_edge() { return @marble() }
+  if @words.size > 3 { fail @misused() }
+  marble = Marble { name: @words[0], start: vec2(0.0, 0.0) }
+  size = @words.get(2) else return marble
+  Marble { ..marble, radius: Quantity.size.parse(size) / 2.0 }
+}
+
+fn Line.arc(self) -> Arc {
+  [from, to] = @words else fail @misused()
+  Arc { from: parse_arc_end(from), to: parse_arc_end(to) }
+}
+
 // True if no two marbles share a name, which the account couldn't tell apart, or begin overlapping.
-spec fn are_distinct(marbles: [Marble]) -> Bool {
+// An edge shooter is kept clear of the others when it's set down.
+spec fn are_distinct(layout: Layout) -> Bool {
+  marbles = layout.marbles
   every j in 0..marbles.size {
     every i in 0..j {
-      marbles[i].name != marbles[j].name and not overlap(marbles[i], marbles[j])
+      marbles[i].name != marbles[j].name
+        and not (layout.is_fixed(i) and overlap(marbles[i], marbles[j]))
     }
   }
 }
@@ -66,7 +91,7 @@ spec fn overlap(a: Marble, b: Marble) -> Bool {
 
 // Lines may come in any order.
 pub fn parse(text: Str) -> Layout {
-  claim if succeeds { are_distinct(result.marbles) }
+  claim if succeeds { are_distinct(result) }
 
   // With no target, any shot would be a success.
   claim if succeeds {
@@ -81,7 +106,8 @@ pub fn parse(text: Str) -> Layout {
       [diameter] = ring_line.words else fail ring_line.misused()
       Quantity.ring.parse(diameter) / 2.0
     }),
-    marbles: [on_line(shooter_line, () => shooter_line.marble())],
+    marbles: [on_line(shooter_line, () => shooter_line.shooter())],
+    allowed_spots: allowed_spots(shooter_line, lines),
   }
 
   // A goal may name a marble that's further down, so goals go last.
@@ -94,6 +120,16 @@ pub fn parse(text: Str) -> Layout {
   }
 
   layout
+}
+
+fn allowed_spots(shooter_line: Line, lines: [Line]) -> List<Spot>? {
+  arc_lines = lines.filter(line => line.keyword is :arc)
+  if shooter_line.is_on_the_edge() {
+    return spots_in(arc_lines.map(line => on_line(line, () => line.arc())))
+  }
+
+  stray = try arc_lines.first()
+  fail Mistake { line: stray.number, message: "an arc needs: shooter NAME edge [SIZE]" }
 }
 
 fn missing(keyword: Keyword) -> Mistake {
@@ -131,10 +167,10 @@ fn split_lines(text: Str) -> List<Line> {
 }
 
 fn apply(edit layout: Layout, line: Line) {
-  claim if are_distinct(old layout.marbles) { are_distinct(layout.marbles) }
+  claim if are_distinct(old layout) { are_distinct(layout) }
 
   match (line.keyword, line.words[..]) {
-    (:ring | :shooter, _) => {}  // The layout began with these.
+    (:ring | :shooter | :arc, _) => {}  // The layout began with these.
     (:title, [_, ..]) => layout.title = line.words.join(" ")
     (:marble, _) => add_marble(edit layout, line.marble())
     (:out, [_, ..]) => for name in line.words { set_goal(edit layout, name, :leave) }
@@ -158,14 +194,14 @@ fn apply(edit layout: Layout, line: Line) {
 }
 
 fn add_marble(edit layout: Layout, take marble: Marble) {
-  claim if are_distinct(old layout.marbles) { are_distinct(layout.marbles) }
+  claim if are_distinct(old layout) { are_distinct(layout) }
 
-  for other in layout.marbles {
+  for index, other in layout.marbles {
     if other.name == marble.name {
       fail Mistake { message: "two marbles are named {marble.name}" }
     }
 
-    if other.overlaps(marble) {
+    if layout.is_fixed(index) and other.overlaps(marble) {
       fail Mistake { message: "{marble.name} overlaps {other.name}" }
     }
   }
@@ -174,7 +210,7 @@ fn add_marble(edit layout: Layout, take marble: Marble) {
 }
 
 fn set_goal(edit layout: Layout, name: Str, goal: Goal) {
-  claim if are_distinct(old layout.marbles) { are_distinct(layout.marbles) }
+  claim if are_distinct(old layout) { are_distinct(layout) }
 
   index = layout.marbles.find_where(marble => marble.name == name)
     else fail Mistake { message: "no marble is named {name}" }

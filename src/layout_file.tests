@@ -79,27 +79,68 @@ test "a mistake is reported with its line" {
     ("speed 2 1", "the slowest speed must come first"),
     ("stay red", "red can't both go out and stay"),
     ("stay blue", "no marble is named blue"),
+    ("arc 10 20", "an arc needs: shooter NAME edge [SIZE]"),
+    ("marble blue edge", "expected: marble NAME X Y [SIZE]"),
     ("out", "expected: out NAME..."),
     ("ring 300", "there can be only one ring line"),
     ("out far\nmarble far 300 0", "far is already outside the ring"),
     (
       "spin 3",
-      "spin isn't one of: title, ring, shooter, marble, out, stay, friction, bounce, speed, wobble",
+      "spin isn't one of: title, ring, shooter, marble, out, stay, friction, bounce, speed, wobble, arc",
     ),
   )
   expect mistake_in(smallest + line) == Mistake { line: 5, message }
 }
 
+const from_the_edge = "ring 400\nshooter taw edge\nmarble red 0 0\nout red\n"
+
+test "an edge shooter has a size and any goal, and is allowed the spots of its arcs" {
+  expect parse(from_the_edge).allowed_spots == spots_in([])
+  expect parse(from_the_edge).marbles[shooter].radius == 8.0
+
+  layout = parse("arc 358 1\n" + from_the_edge.replace("edge", "edge 19") + "arc 1 2\nstay taw")
+  expect layout.allowed_spots == [0, 1, 2, 358, 359]
+  expect layout.marbles[shooter].radius == 9.5 and layout.marbles[shooter].goal is :stay
+}
+
+test "a fixed shooter may be named edge" {
+  expect parse(smallest.replace("taw", "edge")).allowed_spots is none
+}
+
+test "a mistake in an edge layout is reported with its line" {
+  for (line, message) in [
+    ("arc 10", "expected: arc FROM TO"),
+    ("arc 10 20 30", "expected: arc FROM TO"),
+    ("marble taw 90 0", "two marbles are named taw"),
+    ("marble blue 5 5", "blue overlaps red"),
+  ] {
+    expect mistake_in(from_the_edge + line) == Mistake { line: 5, message }
+  }
+
+  for word in ["360", "-1", "1.5", "90.0", "top", "4294967296"] {
+    message = "an arc's end must be a whole number from 0 to 359, not {word}"
+    expect mistake_in(from_the_edge + "arc {word} 0") == Mistake { line: 5, message }
+    expect mistake_in(from_the_edge + "arc 0 {word}") == Mistake { line: 5, message }
+  }
+
+  for words in ["edge 4", "edge 19 19"] {
+    expect mistake_in(from_the_edge.replace("edge", words))?.line == 2
+  }
+}
+
 test "a layout needs a ring, a shooter and a target" {
   expect mistake_in("") == Mistake { message: "this line is missing: ring DIAMETER" }
-  expect mistake_in("ring 400")
-    == Mistake { message: "this line is missing: shooter NAME X Y [SIZE]" }
+  expect mistake_in("ring 400") == Mistake {
+    message: "this line is missing: shooter NAME X Y [SIZE], or shooter NAME edge [SIZE]",
+  }
+
   expect mistake_in("ring 400\nshooter taw 0 0\nout taw")
     == Mistake { message: "name a marble other than the shooter to knock out, with: out NAME" }
 }
 
 test "a damaged layout is read or refused, and never panics" (position: u8, byte: u8) {
-  var bytes = copy (smallest + "speed 1 2\nwobble 1 2\nstay taw").bytes
+  start = each(smallest + "", from_the_edge + "arc 350 10\n")
+  var bytes = copy (start + "speed 1 2\nwobble 1 2\nstay taw").bytes
   bytes[Int(position) % bytes.size] = byte
   _ = parse(bytes.utf8_lossy()) catch _ { return }
 }

@@ -7,9 +7,9 @@ import ./account
 import ./attempt { Attempt }
 import ./audit { is_sound }
 import ./card
-import ./edge { set_down }
+import ./edge { is_open, marbles_on, open_spots, set_down }
 import ./judge { all_goals_met }
-import ./layout { Layout }
+import ./layout { Layout, Spot, parse_spot, shooter }
 import ./layout_file { Mistake }
 import ./physics { play }
 import ./run { jam_limit }
@@ -23,17 +23,34 @@ claim never uses io.save except [save_card]
 type Degrees = F64 where 0.0 <= it <= 360.0, "must be from 0 to 360"
 type MetersASecond = F64 where 0.01 <= it <= 10.0, "must be from 0.01 to 10"
 
+// A plain Spot would do, but the message for `--spot 1.5` wouldn't give the range.
+type SpotOption { degrees: Spot }
+
+SpotOption is Shown {
+  fn text(self) -> Text { "{@degrees}" }
+}
+
+SpotOption is FromText {
+  misfit = "must be a whole number from 0 to 359"
+  fn read(text: Str) -> SpotOption? { SpotOption { degrees: try parse_spot(text) } }
+}
+
 // Finds a trick shot for a ring of marbles, saves its card as an SVG and prints its account.
 data Options {
   layout: cli.File,
   card: cli.File,
   samples: SampleCount = 20_000,  // how many shots to try
+  spot: SpotOption?,              // start an edge shooter only here (clockwise from the top)
   aim: Degrees?,                  // skip the search, and shoot this way (clockwise from the top)
   speed: MetersASecond?,          // the speed in m/s that goes with --aim
 } where (aim is none) == (speed is none), "--aim and --speed go together"
 
 Options is cli.Cli {
-  layout as "LAYOUT", card as "CARD", aim as "--aim DEGREES", speed as "--speed SPEED"
+  layout as "LAYOUT",
+  card as "CARD",
+  spot as "--spot DEGREES",
+  aim as "--aim DEGREES",
+  speed as "--speed SPEED"
 }
 
 table Exit    | code: u8 {
@@ -53,6 +70,39 @@ fn read_layout(file: cli.File) -> Layout {
   layout_file.parse(text) catch mistake {
     place = if mistake.line is some(line) { "{file.text()}:{line}" } else { "{file.text()}" }
     fail Failure { exit: :bad_input, message: "{place}: {mistake.message}" }
+  }
+}
+
+fn bad_input(message: Str) -> Failure { Failure { exit: :bad_input, message } }
+
+// Returns the spots that the shot may start from.
+fn pick_spots(options: Options, layout: Layout) -> List<Spot?> {
+  if options.spot is some(option) {
+    check_spot(layout, option.degrees)
+    return [option.degrees]
+  }
+
+  if options.aim is not none and not layout.is_fixed(shooter) {
+    fail bad_input("--aim needs --spot too, since the shooter is on the edge")
+  }
+
+  spots = open_spots(layout)
+  if spots.is_empty() {
+    fail bad_input("no room for the shooter: it would overlap a marble on every allowed spot")
+  }
+
+  spots
+}
+
+fn check_spot(layout: Layout, spot: Spot) {
+  claim succeeds == is_open(layout, spot)
+
+  allowed = layout.allowed_spots else fail bad_input("--spot needs: shooter NAME edge [SIZE]")
+  if not allowed.has(spot) { fail bad_input("spot {spot} is outside every arc") }
+
+  names = marbles_on(layout, spot).map(marble => marble.name)
+  if not names.is_empty() {
+    fail bad_input("on spot {spot}, the shooter would overlap {names.join(" and ")}")
   }
 }
 
@@ -109,12 +159,12 @@ fn save_card(file: cli.File, svg: Str) {
 }
 
 // Returns the shot, and a line or two that say where it came from.
-fn pick_shot(options: Options, layout: Layout) -> (Shot, List<Text>) {
+fn pick_shot(options: Options, layout: Layout, spots: [Spot?]) -> (Shot, List<Text>) {
   claim if options.aim is some(degrees) and options.speed is some(speed) {
-    succeeds and result.0 == Shot.nearest(degrees, speed)
+    succeeds and result.0 == Shot.nearest(degrees, speed, options.spot?.degrees)
   }
 
-  claim if options.aim is none and search.best_shot(layout, options.samples) returns found {
+  claim if options.aim is none and search.best_shot(layout, options.samples, spots) returns found {
     if found is some(best) {
       succeeds and result == (best.shot, search_summary(best, options.samples))
     } else {
@@ -123,10 +173,11 @@ fn pick_shot(options: Options, layout: Layout) -> (Shot, List<Text>) {
   }
 
   if options.aim is some(degrees) and options.speed is some(speed) {
-    return (Shot.nearest(degrees, speed), ["The shot was given, not searched for."])
+    shot = Shot.nearest(degrees, speed, options.spot?.degrees)
+    return (shot, ["The shot was given, not searched for."])
   }
 
-  found = search.best_shot(layout, options.samples) else fail Failure {
+  found = search.best_shot(layout, options.samples, spots) else fail Failure {
     exit: :bad_input,
     message: "every sampled shot jams: the same two marbles knock more than {jam_limit} times",
   }
@@ -177,7 +228,8 @@ fn run(options: Options) -> Exit {
   claim before card.draw(drawn, caption) {
     any read_layout(_) returned given {
       identical(drawn.layout, set_down(given, drawn.shot.spot))
-        and pick_shot(options, given) returns picked
+        and pick_spots(options, given) returns spots
+        and pick_shot(options, given, spots) returns picked
         and picked.0 == drawn.shot
         and picked.1 == caption
     }
@@ -195,7 +247,7 @@ fn run(options: Options) -> Exit {
   claim if succeeds { io.save returned _ }
 
   // Nobody waits for a search only to be told that the card can't go there.
-  claim before pick_shot(_, _) { is_replaceable(options.card.path()) returned true }
+  claim before pick_shot(_, _, _) { is_replaceable(options.card.path()) returned true }
 
   // What's printed, and the exit code, are about that same shot.
   claim before print_account(heading, lines) {
@@ -212,8 +264,9 @@ fn run(options: Options) -> Exit {
   }
 
   layout = read_layout(options.layout)
+  spots = pick_spots(options, layout)
   check_card_path(options)
-  (shot, origin) = pick_shot(options, layout)
+  (shot, origin) = pick_shot(options, layout, spots)
   attempt = Attempt(layout, shot) catch jam {
     fail Failure {
       exit: :bad_input,

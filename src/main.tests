@@ -219,3 +219,192 @@ test "a search in which every sample jams is refused, and no card is saved or ch
     expect read_file("old.svg") == "<svg/>" and read_file("new.svg") is none
   })
 }
+
+const two_birds = """
+  ring 400
+  shooter taw edge 19
+  marble blue -20 -70
+  marble red 35 10
+  marble green -95 -5
+  marble yellow 10 95
+  marble violet 110 -60
+  out red green
+  stay blue yellow violet
+
+  """
+
+// The post blocks the spots from 356 to 4.
+const by_a_post = "ring 400\nshooter taw edge\nmarble red 30 60\nmarble post 0 214\nout red\n"
+
+test "--spot searches from just that spot" with scenarios {
+  with_tool(() => {
+    write_file("edge", two_birds)
+    result = run_command("edge card.svg --spot 291 --samples 2000")
+    expect result.exit_code == 0
+    expect result.stdout == """
+      91 of 2,000 sampled shots worked.
+      Successful shot.
+      Spot 291°: set taw down at x -196.5, y 75.4.
+      Aim 123.84°: 10.3 mm left of green's center.
+      Strength 1.365 m/s: enough to roll 1.58 m on its own.
+      Works in 63 of 63 tries (aim off by up to 0.5°, speed by up to 10%).
+      1. 0.086 s: taw hits green at 1.065 m/s
+      2. 0.237 s: taw hits red at 0.735 m/s
+      taw ends 129 mm inside the line
+      blue stays inside, untouched
+      red ends 477 mm outside the line
+      green ends 1130 mm outside the line
+      yellow stays inside, untouched
+      violet stays inside, untouched
+
+      """
+  })
+}
+
+test "--spot with --aim and --speed replays that shot" with scenarios {
+  with_tool(() => {
+    write_file("edge", two_birds + "arc 280 10\narc 90 90")
+    result = run_command("edge card.svg --spot 291 --aim 123.89 --speed 1.287")
+    expect result.exit_code == 0
+    expect result.stdout == """
+      The shot was given, not searched for.
+      Successful shot.
+      Spot 291°: set taw down at x -196.5, y 75.4.
+      Aim 123.89°: 10.1 mm left of green's center.
+      Strength 1.287 m/s: enough to roll 1.41 m on its own.
+      Works in 63 of 63 tries (aim off by up to 0.5°, speed by up to 10%).
+      1. 0.091 s: taw hits green at 1.005 m/s
+      2. 0.255 s: taw hits red at 0.670 m/s
+      taw ends 137 mm inside the line
+      blue stays inside, untouched
+      red ends 368 mm outside the line
+      green ends 981 mm outside the line
+      yellow stays inside, untouched
+      violet stays inside, untouched
+
+      """
+  })
+}
+
+test "a spot may touch a marble, and is told for a miss too" with scenarios {
+  with_tool(() => {
+    write_file(
+      "edge",
+      "ring 400\nshooter taw edge\nmarble red -193 0\nmarble blue 60 0\nout blue\nstay red",
+    )
+    result = run_command("edge card.svg --spot 270 --aim 90 --speed 0.4")
+    expect result.exit_code == 1
+    expect result.stdout == """
+      The shot was given, not searched for.
+      This shot fails.
+      Spot 270°: set taw down at x -209.0, y 0.0.
+      Aim 90.00°: straight at red.
+      Strength 0.400 m/s: enough to roll 0.14 m on its own.
+      Works in 0 of 63 tries (aim off by up to 0.5°, speed by up to 10%).
+      1. 0.000 s: taw hits red at 0.400 m/s
+      taw ends just outside the line
+      red ends 122 mm inside the line
+      blue stays inside, untouched (not as asked)
+
+      """
+  })
+}
+
+test "the one spot that a marble leaves open gets every sample" with scenarios {
+  with_tool(() => {
+    write_file("edge", "arc 355 3\narc 2 4\n" + by_a_post)
+    result = run_command("edge card.svg --samples 500")
+    expect result.exit_code == 0
+    expect result.stdout == """
+      31 of 500 sampled shots worked.
+      Successful shot.
+      Spot 355°: set taw down at x -18.2, y 208.2.
+      Aim 163.58°: 4.3 mm right of red's center.
+      Strength 0.955 m/s: enough to roll 0.77 m on its own.
+      Works in 63 of 63 tries (aim off by up to 0.5°, speed by up to 10%).
+      1. 0.154 s: taw hits red at 0.832 m/s
+      taw ends 148 mm inside the line
+      red ends 291 mm outside the line
+
+      """
+  })
+}
+
+test "a spot that's found gives the same shot when it's typed in or fixed" with scenarios {
+  with_tool(() => {
+    layout = each(two_birds + "", by_a_post + "arc 340 20", by_a_post + "speed 0.2 0.4")
+    write_file("edge", layout)
+    found = run_command("edge card.svg --samples 400")
+    var lines = found.stdout.lines()
+    ["Spot", spot, _, _, _, _, "x", x, "y", y] = lines[2].words().list() else panic("a spot's line")
+    aim = lines[3].trim_prefix("Aim ").cut_text("°").0
+    speed = lines[4].trim_prefix("Strength ").cut(' ').0
+    shot = "--aim {aim} --speed {speed}"
+
+    given = run_command("edge card.svg --spot {spot.trim_suffix("°:")} {shot}")
+    expect given.exit_code == found.exit_code and given.stdout.lines()[1..] == lines[1..]
+
+    place = "{x.trim_suffix(",")} {y.trim_suffix(".")}"
+    write_file("fixed", layout.replace("edge", place).replace("arc 340 20", ""))
+    fixed = run_command("fixed card.svg {shot}")
+    _ = lines.remove(2)
+    expect fixed.exit_code == found.exit_code and fixed.stdout.lines()[1..] == lines[1..]
+  })
+}
+
+test "a mistake about spots is refused, and no card is saved" with scenarios {
+  with_tool(() => {
+    (layout, options, message) = each(
+      (
+        by_a_post + "arc 0 360",
+        "",
+        "edge:6: an arc's end must be a whole number from 0 to 359, not 360",
+      ),
+      (one_target + "arc 0 90", "", "edge:5: an arc needs: shooter NAME edge [SIZE]"),
+      (one_target + "", "--spot 180", "--spot needs: shooter NAME edge [SIZE]"),
+      (
+        two_birds + "",
+        "--aim 123.89 --speed 1.287",
+        "--aim needs --spot too, since the shooter is on the edge",
+      ),
+      (
+        by_a_post + "arc 90 90",
+        "--aim 270 --speed 1",
+        "--aim needs --spot too, since the shooter is on the edge",
+      ),
+      (by_a_post + "arc 355 3\narc 2 4", "--spot 180", "spot 180 is outside every arc"),
+      (by_a_post + "arc 355 3\narc 2 4", "--spot 1", "on spot 1, the shooter would overlap post"),
+      (
+        by_a_post + "arc 1 1",
+        "--spot 1 --aim 0 --speed 1",
+        "on spot 1, the shooter would overlap post",
+      ),
+      (
+        by_a_post + "marble peg 16 214",
+        "--spot 2",
+        "on spot 2, the shooter would overlap post and peg",
+      ),
+      (
+        by_a_post + "arc 356 3\narc 2 4",
+        "",
+        "no room for the shooter: it would overlap a marble on every allowed spot",
+      ),
+    )
+    write_file("edge", layout)
+    expect run_command("edge card.svg {options}".trim()) == refusal(message)
+    expect read_file("card.svg") is none
+  })
+}
+
+test "--spot takes only a whole number from 0 to 359" with scenarios {
+  with_tool(() => {
+    write_file("edge", two_birds)
+    for word in ["360", "-1", "1.5", "top", "4294967296", "99999999999999999999"] {
+      result = run_command("edge card.svg --spot {word}")
+      expect result.exit_code == 2 and result.stdout == ""
+      expect result.stderr.contains("must be a whole number from 0 to 359")
+    }
+
+    expect read_file("card.svg") is none
+  })
+}
