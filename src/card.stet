@@ -13,6 +13,7 @@ const panel_width = 360.0
 const padding = 30.0
 const row_height = 23.0
 const account_top = 352.0
+const spot_height = 56.0
 
 const ink = "#2b2a26"
 const faint = "#6f6a5d"
@@ -27,7 +28,16 @@ pub fn draw(attempt: Attempt, origin: [Text]) -> Text {
   column.add_endings(attempt)
 
   width = side + panel_width + 2.0 * padding
-  height = max(side, column.y + padding - row_height)
+  drop = if attempt.shot.spot is none { 0.0 } else { spot_height }
+  height = max(side, drop + column.y + padding - row_height)
+  details: Html = """
+    {figure(0.0, 138.0, "AIM, CLOCKWISE FROM THE TOP", account.bearing(attempt))}
+    {figure(230.0, 138.0, "STRENGTH", account.strength(attempt))}
+    {fitted(190.0, "Aim {account.aim_hint(attempt)},")}
+    {fitted(208.0, "hard {account.strength_hint(attempt)}.")}
+    {steadiness_map(attempt)}
+    {column.rows}
+    """
   card: Html = """
     <svg xmlns="http://www.w3.org/2000/svg" viewBox="0 0 {width} {height}" width="{width}" height="{height}" font-family="Helvetica, Arial, sans-serif">
     <title>{attempt.layout.title}</title>
@@ -35,12 +45,7 @@ pub fn draw(attempt: Attempt, origin: [Text]) -> Text {
     {scene.draw()}
     <g transform="translate({side + padding},0)" fill="{ink}" font-size="13">
     {headline(attempt, origin)}
-    {figure(0.0, 138.0, "AIM, CLOCKWISE FROM THE TOP", account.bearing(attempt))}
-    {figure(230.0, 138.0, "STRENGTH", account.strength(attempt))}
-    {fitted(190.0, "Aim {account.aim_hint(attempt)},")}
-    {fitted(208.0, "hard {account.strength_hint(attempt)}.")}
-    {steadiness_map(attempt)}
-    {column.rows}
+    {with_spot(attempt, details)}
     </g>
     </svg>
 
@@ -56,6 +61,16 @@ fn headline(attempt: Attempt, origin: [Text]) -> Html {
     <text y="52" font-family="Georgia, serif" font-weight="bold" font-size="{size_to_fit(title, 28.0, 0.92 * panel_width)}">{title}</text>
     <text y="82" font-size="16" font-weight="bold" fill="{color}">{account.verdict(attempt)}</text>
     <g fill="{faint}">{origin_lines}</g>
+    """
+}
+
+// Any spot comes first, and moves the details down.
+fn with_spot(attempt: Attempt, details: Html) -> Html {
+  spot = attempt.shot.spot else return details
+  """
+    {figure(0.0, 138.0, "SPOT", "{spot}°")}
+    {figure(90.0, 138.0, "SET DOWN AT, IN MM FROM THE CENTER", account.starting_place(attempt))}
+    <g transform="translate(0,{spot_height})">{details}</g>
     """
 }
 

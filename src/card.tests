@@ -1,4 +1,4 @@
-import ./samples { ring_with }
+import ./samples { edge_ring_with, ring_with }
 import ./shot { Shot }
 
 fn row_of_three(speed: Int) -> Text {
@@ -35,4 +35,19 @@ test "a card ticks the marbles that end as asked, and crosses the others" {
     draw(Attempt(layout, Shot { aim: 0, speed: 600 }), ["Given."]).lines().map(line => "{line}")
   expect lines.any(line => line.contains("stroke='{good}'") and line.contains(">blue stays inside"))
   expect lines.any(line => line.contains("stroke='{bad}'") and line.contains(">red ends"))
+}
+
+test "a card gives the spot as large as the aim, and explains the edge's mark" {
+  layout = edge_ring_with("marble red 0 0\nout red")
+  card = draw(Attempt(layout, Shot { spot: 291, aim: 11100, speed: each(200, 900) }), ["Given."])
+  for figure in ["291°", "x -195.1, y 74.9", "111.00°"] {
+    expect card.contains("font-size='25' font-weight='bold'>{figure}</text>")
+  }
+
+  expect card.contains(">may shoot from<")
+}
+
+test "a fixed shooter's card has nothing about spots" {
+  card = row_of_three(1200)
+  expect not card.contains("SPOT") and not card.contains("may shoot from")
 }

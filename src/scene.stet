@@ -3,8 +3,9 @@
 import markup
 import vectors { vec2 }
 import ./attempt { Attempt }
+import ./edge { exact_center }
 import ./labels { Board }
-import ./layout { Goal }
+import ./layout { Goal, Spot, shooter }
 import ./motion { Vector }
 import ./replay { Timeline }
 import ./run { Knock }
@@ -37,7 +38,7 @@ pub fn Scene.draw(self) -> Html {
   count = @tracks.size
   """
     <svg width="{side}" height="{side}">
-    {definitions}{@ground()}
+    {definitions}{@ground()}{@allowed_stretches()}
     {List.filled_by(count, index => @trail(index))}
     {List.filled_by(count, index => @start_mark(index))}
     {@labels()}
@@ -63,6 +64,35 @@ fn Scene.ground(self) -> Html {
     <g transform="translate({center})">
     <circle r="{radius}" fill="{chalk}" fill-opacity="0.035"/>
     <circle r="{radius}" fill="none" stroke="url(#chalk)" stroke-width="4"/>
+    </g>
+    """
+}
+
+fn Scene.spot_point(self, spot: Spot) -> Text {
+  pair(@view.pixel(exact_center(@attempt.layout, spot)))
+}
+
+// Joins each allowed spot to the one before it, if that's allowed too.
+fn Scene.allowed_stretches(self) -> Html {
+  allowed = @attempt.layout.allowed_spots else return ""
+  var path = ""
+  for spot in allowed {
+    previous = (spot + 359) % 360
+    (from, to) =
+      (@spot_point(if allowed.has(previous) { previous } else { spot }), @spot_point(spot))
+    path.add(if path.ends_with("L{from}") { "L{to}" } else { "M{from}L{to}" })
+  }
+
+  // It's wider than the shooter, so that a stretch of one spot shows from under it, and wider than
+  // the chalk, which it covers on a large ring.
+  stretch_mark(path, 2.0 * max(@radius(shooter), 6.0) + 10.0)
+}
+
+// A band, with a line where the shooter's center may go. Round ends make a lone spot a dot.
+fn stretch_mark(path: Str, width: F64) -> Html {
+  """
+    <g fill="none" stroke="#a9c4ff" stroke-linecap="round" stroke-linejoin="round">
+    <path d="{path}" stroke-width="{rounded(width)}" opacity="0.25"/><path d="{path}" stroke-width="3"/>
     </g>
     """
 }
@@ -147,6 +177,16 @@ fn Scene.board(self) -> Board {
     for i in 1..corners.size { board.add_line(corners[i - 1], corners[i]) }
   }
 
+  // An edge shooter sits on its stretch's line and beside the chalk, and either would hide its
+  // name.
+  if @attempt.shot.spot is some(spot) {
+    outward = heading(F64(spot))
+    along = heading(F64(spot) + 90.0) * (@attempt.layout.ring_radius / 4.0)
+    for place in [exact_center(@attempt.layout, spot), outward * @attempt.layout.ring_radius] {
+      board.add_line(@view.pixel(place - along), @view.pixel(place + along))
+    }
+  }
+
   board
 }
 
@@ -217,12 +257,18 @@ pub fn badge(number: Int, center: Vector) -> Html {
 }
 
 fn Scene.legend(self) -> Html {
+  stretch: Html = if @attempt.layout.is_fixed(shooter) {
+    ""
+  } else {
+    "{stretch_mark("M230,0L246,0", 12.0)}<text x='259' y='4'>may shoot from</text>"
+  }
+
   """
     <g transform="translate(0,{side - legend_height / 2.0})" font-size="12" fill="{chalk}" opacity="0.85">
     <g transform="translate(26,0)" fill="none" stroke-width="1.5">{goal_mark(:leave, 1.5)}</g>
     <text x="41" y="4">must leave</text>
     <g transform="translate(134,0)" fill="none" stroke-width="1.5">{goal_mark(:stay, 2.5)}</g>
-    <text x="149" y="4">must stay</text>
+    <text x="149" y="4">must stay</text>{stretch}
     <text x="{side - 18.0}" y="4" text-anchor="end">ring {2.0 * @attempt.layout.ring_radius} mm across · replay {@timeline.slowdown}× slower</text>
     </g>
     """

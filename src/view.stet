@@ -1,6 +1,7 @@
 // The square of ground that the picture shows, and each marble's track across it.
 import vectors { vec2 }
-import ./layout { Layout }
+import ./edge { exact_center }
+import ./layout { Layout, shooter }
 import ./motion { Roll, Vector }
 import ./run { Run }
 
@@ -11,8 +12,8 @@ const margin = 58.0
 // `scale` is in pixels to the millimeter.
 pub data View { center: Vector, scale: F64 }
 
-// Takes in the ring, every marble's start and every knock. It takes in where a marble stops only if
-// that's near the ring, since a hard shot rolls many rings away.
+// Takes in the ring, every allowed spot, every marble's start and every knock. It takes in where a
+// marble stops only if that's near the ring, since a hard shot rolls many rings away.
 pub fn View.new(layout: Layout, run: Run) -> View {
   var high = vec2(layout.ring_radius, layout.ring_radius)
   var low = -high
@@ -20,6 +21,10 @@ pub fn View.new(layout: Layout, run: Run) -> View {
     var places = run.rolls_of(index).map(roll => roll.from)
     rest = run.last_rolls[index].resting_place()
     if rest.length() < 1.3 * layout.ring_radius { places.push(rest) }
+    if index == shooter and layout.allowed_spots is some(allowed) {
+      for spot in allowed { places.push(exact_center(layout, spot)) }
+    }
+
     for place in places {
       low = low.min(place - vec2(marble.radius, marble.radius))
       high = high.max(place + vec2(marble.radius, marble.radius))

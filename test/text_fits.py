@@ -40,3 +40,13 @@ texts = list(spans(card))
 assert any("12.3456789%" in text for text, _, _ in texts)
 for text, left, right in texts:
     assert 0 <= left and right <= float(card.get("width")), f"off the card: {text}"
+
+# The longest x and y that a spot can have. The legend's entries mustn't run into each other either.
+pathlib.Path("wide.txt").write_text("ring 9999.123456789012\nshooter taw edge\nmarble red 0 0\nout red")
+command = [os.environ["PROGRAM"], "wide.txt", "card.svg", "--spot", "225", "--aim", "45", "--speed", "10"]
+subprocess.run(command, check=True, capture_output=True)
+
+card = ElementTree.parse("card.svg").getroot()
+edges = {text.partition(" ")[0]: (left, right) for text, left, right in spans(card)}
+assert edges["225°"][1] < edges["x"][0] and edges["x"][1] <= float(card.get("width"))
+assert edges["must"][1] < edges["may"][0] and edges["may"][1] < edges["ring"][0]

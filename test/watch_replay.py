@@ -78,6 +78,35 @@ def check_knocks(card, printed, marbles):
     assert not labels
 
 
+def check_spot(card, account, lines, shooter, center, scale):
+    """The card gives the account's spot, and marks just the allowed stretches, all in the picture
+    and above its legend. Returns the spot's x and y."""
+    spot, x, y = re.search(r"^Spot (\d+°): set .* down at x (\S+), y (\S+)\.$", account, re.MULTILINE).groups()
+    assert {spot, f"x {x}, y {y}", "may shoot from"} <= {text.text for text in card.iter(SVG + "text")}
+
+    arcs = [(int(words[1]), int(words[2])) for words in lines if words[0] == "arc"] or [(0, 359)]
+    allowed = {(start + step) % 360 for start, end in arcs for step in range((end - start) % 360 + 1)}
+    diameter = next(float(words[1]) for words in lines if words[0] == "ring")
+    reach = scale * (diameter / 2 + 1) + shooter.radius
+    band = card.find(f".//{SVG}g[@stroke='#a9c4ff']/{SVG}path")
+    half_width = float(band.get("stroke-width")) / 2
+    assert half_width > shooter.radius
+
+    marked, joined = set(), set()
+    for stretch in band.get("d").split("M")[1:]:
+        spots = []
+        for point in map(numbers, stretch.split("L")):
+            assert all(half_width < axis < 666 - half_width for axis in point)
+            assert abs(math.dist(point, center) - reach) < ROUNDING
+            spots.append(round(math.degrees(math.atan2(point[0] - center[0], center[1] - point[1]))) % 360)
+        assert len(spots) > 1  # A viewer draws nothing for a bare move.
+        marked.update(spots)
+        joined.update((a, b) for a, b in zip(spots, spots[1:]) if a != b)
+    assert marked == allowed
+    assert joined == {(a, (a + 1) % 360) for a in allowed if (a + 1) % 360 in allowed}
+    return x, y
+
+
 def watch(layout, *options):
     """Returns whether the card calls its shot successful."""
     command = [os.environ["PROGRAM"], str(layout), "card.svg", *options]
@@ -110,7 +139,8 @@ def watch(layout, *options):
     # The first frame has to be the layout.
     scale = 2 * ring_radius / next(float(words[1]) for words in lines if words[0] == "ring")
     for marble, words in zip(marbles, (words for words in lines if words[0] in ("shooter", "marble"))):
-        start = [center[0] + scale * float(words[2]), center[1] - scale * float(words[3])]
+        x, y = check_spot(card, run.stdout, lines, marble, center, scale) if words[2] == "edge" else words[2:4]
+        start = [center[0] + scale * float(x), center[1] - scale * float(y)]
         assert math.dist(marble.place_at(0), start) < ROUNDING, words[1]
 
     # The verdict has to agree with the last frame.
@@ -128,6 +158,15 @@ def watch(layout, *options):
 for example in sorted(EXAMPLES.glob("*.txt")):
     assert watch(example)
 assert not watch(EXAMPLES / "ringer.txt", "--aim", "30", "--speed", "10")
+
+# An edge shooter, with arcs of every kind, from the largest on the smallest ring to the reverse.
+for (ring, size), arcs in itertools.product(
+    [(50, 60), (400, 19), (10000, 5)],
+    ["", "arc 90 90", "arc 350 10\narc 5 40\narc 180 180", "arc 200 359\narc 0 0", "arc 1 359"],
+):
+    layout = f"ring {ring}\nshooter taw edge {size}\nmarble red 3 4 5\nout red\nspeed 1 10\n{arcs}"
+    pathlib.Path("edge.txt").write_text(layout)
+    assert watch("edge.txt", "--samples", "100")
 
 # A rack of 105 touching marbles, at speeds up to the fastest that a layout may ask for.
 rack = ["ring 600", "shooter taw 0 -320 25", "speed 5 10", "out m13_0 m13_13"]
