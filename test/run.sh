@@ -41,3 +41,11 @@ test $code = 1
 jammed='Jammed: 17,846 (the same two marbles knocked over 100 times).'
 test "$(sed -n 2p account)" = "$jammed"
 grep -Fq ">$jammed<" card.svg
+
+# From the edge, each example has a shot that works in at least 55 tries.
+for name in two-birds ringer; do
+  sed -E 's/^shooter taw [^ ]+ [^ ]+/shooter taw edge/' "$(dirname "$0")/../examples/$name.txt" > edge
+  "$PROGRAM" edge card.svg > account
+  grep -q '^Spot ' account
+  test "$(sed -n 's/^Works in \([0-9]*\) of 63 .*/\1/p' account)" -ge 55
+done
