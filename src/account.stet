@@ -114,6 +114,11 @@ pub fn report(attempt: Attempt) -> List<Text> {
   spec heading_size = if attempt.shot.spot is none { 4 } else { 5 }
   claim result.size == heading_size + attempt.run.knocks.size + endings(attempt).size
   claim result[0] == "{verdict(attempt)}."
+  claim if attempt.shot.spot is some(spot) {
+    result[1]
+      == "Spot {spot}°: set {attempt.layout.marbles[shooter].name} down at {starting_place(attempt)}."
+  }
+
   claim every i, told in entries(attempt) {
     result[heading_size + i] == "{i + 1}. {told.time}: {told.event} at {told.speed}"
   }

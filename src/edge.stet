@@ -15,8 +15,19 @@ fn Arc.has(self, spot: Spot) -> Bool {
   if @from <= @to { @from <= spot <= @to } else { spot >= @from or spot <= @to }
 }
 
+// True if a walk clockwise from the arc's start gets to the spot no later than to the arc's end.
+spec fn is_on_the_way(arc: Arc, spot: Int) -> Bool {
+  (spot - arc.from).floor_mod(360) <= (arc.to - arc.from).floor_mod(360)
+}
+
 // Returns each spot once, in order. With no arcs, all are allowed.
 pub fn spots_in(arcs: [Arc]) -> List<Spot> {
+  claim every spot: Spot {
+    result.has(spot) == (arcs.is_empty() or any arc in arcs { is_on_the_way(arc, spot) })
+  }
+
+  claim every i in 1..result.size { result[i - 1] < result[i] }
+
   var spots = List<Spot>()
   for spot in i32(0)..360 {
     if arcs.is_empty() or arcs.any(arc => arc.has(spot)) { spots.push(spot) }
@@ -48,6 +59,15 @@ pub fn marbles_on(layout: Layout, spot: Spot) -> List<Marble> {
 }
 
 pub fn is_open(layout: Layout, spot: Spot?) -> Bool {
+  claim if spot is some(degrees) {
+    result
+      == (layout.allowed_spots is some(allowed)
+        and allowed.has(degrees)
+        and every i in shooter + 1..layout.marbles.size {
+          not shooter_on(layout, degrees).overlaps(layout.marbles[i])
+        })
+  }
+
   degrees = spot else return layout.allowed_spots is none
   layout.allowed_spots is some(allowed)
     and allowed.has(degrees)
@@ -55,6 +75,8 @@ pub fn is_open(layout: Layout, spot: Spot?) -> Bool {
 }
 
 pub fn open_spots(layout: Layout) -> List<Spot?> {
+  claim every spot: Spot? { result.has(spot) == is_open(layout, spot) }
+
   allowed = layout.allowed_spots else return [none]
   var spots = List<Spot?>()
   for spot in allowed {
@@ -66,6 +88,23 @@ pub fn open_spots(layout: Layout) -> List<Spot?> {
 
 // Returns the layout as it is when a shot from this spot begins.
 pub fn set_down(layout: Layout, spot: Spot?) -> Layout {
+  claim is_open(layout, spot)
+  claim if spot is none { identical(result, layout) }
+
+  // Only the shooter's place changes.
+  claim identical(result, Layout { ..layout, marbles: result.marbles })
+  claim identical(result.marbles, layout.marbles.with_item_at(shooter, Marble {
+    ..layout.marbles[shooter],
+    start: result.marbles[shooter].start,
+  }))
+
+  // An edge shooter never starts on the chalk, in the ring or in another marble.
+  spec placed = result.marbles[shooter]
+  claim if spot is not none {
+    placed.start.length() > layout.ring_radius + placed.radius
+      and every i in shooter + 1..result.marbles.size { not placed.overlaps(result.marbles[i]) }
+  }
+
   if not is_open(layout, spot) { panic("a shot starts only from an open spot") }
   degrees = spot else return layout
 

@@ -77,6 +77,14 @@ fn bad_input(message: Str) -> Failure { Failure { exit: :bad_input, message } }
 
 // Returns the spots that the shot may start from.
 fn pick_spots(options: Options, layout: Layout) -> List<Spot?> {
+  claim if succeeds { not result.is_empty() }
+  claim if succeeds {
+    every spot: Spot? {
+      result.has(spot)
+        == (is_open(layout, spot) and (options.spot is none or spot == options.spot?.degrees))
+    }
+  }
+
   if options.spot is some(option) {
     check_spot(layout, option.degrees)
     return [option.degrees]
@@ -238,6 +246,10 @@ fn run(options: Options) -> Exit {
   claim before card.draw(drawn, _) {
     identical(drawn.run, play(drawn.layout, drawn.shot.velocity()))
       and is_sound(drawn.layout, drawn.run)
+  }
+
+  claim before card.draw(drawn, _) {
+    options.spot is none or drawn.shot.spot == options.spot?.degrees
   }
 
   claim before io.save(_, contents) {

@@ -33,6 +33,8 @@ pub fn best_shot(layout: Layout, samples: SampleCount, spots: [Spot?] = [none]) 
     sampled.has(found.shot) and outcome_of(layout, found.shot) is not :jammed
   }
 
+  claim if result is some(found) { spots.has(found.shot.spot) }
+
   // A miss is never chosen over a success, or passed off as one.
   claim if result is some(found) {
     sampled.any(shot => outcome_of(layout, shot) is :worked)
@@ -60,6 +62,8 @@ pub fn best_shot(layout: Layout, samples: SampleCount, spots: [Spot?] = [none]) 
 }
 
 fn play_shot(layout: Layout, shot: Shot) -> Run {
+  claim identical(result, play(set_down(layout, shot.spot), shot.velocity()))
+
   // A fixed shooter is in place already, which saves copying the layout for every sample.
   if layout.allowed_spots is none and shot.spot is none { return play(layout, shot.velocity()) }
   play(set_down(layout, shot.spot), shot.velocity())
@@ -145,6 +149,7 @@ fn sample_shots(layout: Layout, count: SampleCount, spots: [Spot?] = [none]) -> 
   require not spots.is_empty()
 
   claim result.size == count
+  claim every shot in result { spots.has(shot.spot) }
   claim every shot in result { layout.slowest <= shot.speed <= layout.fastest }
 
   turns = spots.sorted_by(spot => (F64(spot else 0) * spot_stride).floor_mod(1.0))
