@@ -3,12 +3,13 @@
 Give it a layout of marbles, and say which should leave the ring and which must stay. It samples aims
 and strengths, picks the success that best survives being slightly misjudged, and saves a trick-shot
 card: an animated SVG with a slow replay and a numbered account of what hit what. Open the card in a
-browser. The account is printed too.
+browser. The account is printed too. It can also find the spot on the ring's edge to shoot from.
 
     stet build -o marbles
     ./marbles examples/two-birds.txt card.svg
     ./marbles examples/ringer.txt card.svg --samples 200000           # search harder
     ./marbles examples/two-birds.txt card.svg --aim 13.2 --speed 1.5  # replay a shot of your own
+    ./marbles examples/two-birds-edge.txt card.svg                    # find the spot too
 
 An aim is in degrees clockwise from the top of the card, and a speed is in m/s. The command exits with
 0 for a successful shot, 1 if the card shows a miss, 2 for bad input or a jam, and 3 if the card can't be
@@ -53,6 +54,8 @@ Lengths are in millimeters from the ring's center, with x to the right and y up.
 |-|-|-|-|
 | `ring DIAMETER` | The chalk ring | required | 50 to 10000 |
 | `shooter NAME X Y [SIZE]` | The marble that's shot, and from where | required | as for `marble` |
+| `shooter NAME edge [SIZE]` | The same, from any open spot on the edge | | |
+| `arc FROM TO` | Spots that an edge shooter is allowed | all 360 | whole numbers, 0 to 359 |
 | `marble NAME X Y [SIZE]` | Another marble. It may touch others, but not overlap | size 16 | X and Y within 10000, size 5 to 60 |
 | `out NAME...` | Targets, which must end wholly outside | required | |
 | `stay NAME...` | Protected marbles, which must end wholly inside | | |
@@ -66,18 +69,57 @@ Marbles roll straight on level ground, slow at a steady rate and weigh according
 and hopping aren't modeled, and the misjudged tries never misplace a marble, so try a card on real ground
 before you hand it out. A marble that stops on the chalk is neither in nor out.
 
+## Shooting from the edge
+
+Write `shooter taw edge`, with or without a size, and the search finds the shooter's place too.
+
+A **spot** is a whole number of degrees from 0 to 359, clockwise from the top, seen from the ring's center.
+The shooter sits there 1 mm clear of the chalk. Its x and y are rounded to 0.1 mm, and the shot starts from
+exactly there. If a wall is in the way, `arc FROM TO` allows only the spots from FROM clockwise to TO, both
+included. So `arc 350 10` passes the top, and `arc 90 90` is one spot. Several arcs add up. A spot is **open**
+if it's allowed and the shooter overlaps no marble there. Touching is fine.
+
+`--samples` is still the total. It's shared evenly among the open spots, and their shots all compete under
+the same rules. Misjudged tries keep the shot's spot. With all 360 open, each gets only 55 or 56 samples by
+default, so for a hard layout raise `--samples`, or search a promising spot alone with `--spot`:
+
+    ./marbles examples/two-birds-edge.txt card.svg --spot 291                             # only this spot
+    ./marbles examples/two-birds-edge.txt card.svg --spot 291 --aim 123.89 --speed 1.287  # replay a shot
+
+With one open spot, the search is just that of a shooter fixed there. The account has a line for the spot,
+after the verdict:
+
+    Successful shot.
+    Spot 291°: set taw down at x -196.5, y 75.4.
+
+The card gives those numbers above the aim, and a blue band in its picture marks the allowed stretches of
+the edge. You get the same shot again by typing in its spot, aim and strength, or by fixing the shooter at
+that x and y.
+
+These are refused with exit code 2, before any search:
+- a spot or an arc's end that isn't a whole number from 0 to 359
+- `arc` or `--spot` with a fixed shooter
+- `--aim` without `--spot`, for an edge shooter
+- a `--spot` that's outside every arc, or on a marble
+- a layout with no open spot
+
 ## How sure it is
 
 **Proved,** for every run that doesn't crash.
-- *The layout.* Its marbles start clear of each other, to a billionth of a millimeter. Each has its own
-  name, and at least one is a target. That they're the ones in the file is only tested.
+- *The layout.* Its marbles start clear of each other, to a billionth of a millimeter. (For an edge
+  shooter, see *Spots*.) Each has its own name, and at least one is a target. That they're the ones in the
+  file is only tested.
+- *Spots.* Arcs allow just the spots that they cover, each once. The search is given just the allowed spots
+  on which the shooter overlaps no marble, or only `--spot`, and every sample is from one of those. A
+  shot's tries and its card start from its own spot, with every other marble where it was. A spot's x and
+  y, and that the spots share the samples evenly, are only tested.
 - *Rolling.* A marble's position, velocity and resting place follow the laws of steady braking to within
   0.00001 mm or mm/s, rounding included, and it never overshoots where it stops. That covers any allowed
   friction, and rolls of up to 100 m/s that start in a shot's first hour and within 100 km. That a shot
   stays inside those limits isn't proved, and a tiny marble that's squeezed hard does go faster.
-- *Paths.* In every shot that's tried, each marble starts where the layout puts it, and only the shooter
-  is moving. A marble changes course only at a recorded knock, and goes on from just where it had got to,
-  with the layout's friction. The verdict judges the end of that path.
+- *Paths.* In every shot that's tried, each marble starts where the layout or the spot puts it, and only
+  the shooter is moving. A marble changes course only at a recorded knock, and goes on from just where it
+  had got to, with the layout's friction. The verdict judges the end of that path.
 - *Knocks.* In every shot that's tried, knocks are recorded in time order, and each is the very next
   contact that the collision solver finds among all the marbles. No pair is overlooked, and no contact is
   left when the shot ends, unless it jams. The solver's search never stops at a time that its own measure
@@ -101,6 +143,9 @@ before you hand it out. A marble that stops on the chalk is neither in nor out.
   and found no ordinary file, an empty one or one that begins with `<svg`. It looks before the search and
   again as it saves, so only what another program writes in that last moment could be lost.
 
+**Checked for every sample, try and card.** An edge shooter is set down only on an open spot, and wholly
+outside the ring. Otherwise the program stops and saves no card.
+
 **Checked on every run,** for the card's shot alone, by code that's separate from the collision solver.
 If the check fails, the program stops and saves no card.
 - The run leads from the layout, through its knocks, to the rolls that the verdict judges.
@@ -118,8 +163,11 @@ If the check fails, the program stops and saves no card.
   itself.
 - That a shot plays the same in any order of the layout's lines, and which knock of an instant is first.
 - How ties between steady shots are broken, and which miss is the nearest.
-- Links, pipes and devices at CARD, and the messages and exit codes for a jam or a file that's refused.
+- Links, pipes and devices at CARD, and the messages and exit codes for a jam, a spot or a file
+  that's refused.
 - Reading layouts, the rest of the account's wording, and the drawing.
 - That the replay shows the simulated positions, and that each row of the card matches its printed line
   and lights up as its two marbles touch.
-- That the printed aim and strength give the same shot when they're typed back in.
+- That the printed spot, aim and strength give the same shot when they're typed back in, and so does a
+  shooter that's fixed at the printed x and y.
+- That one open spot is searched as a fixed shooter is, and that the picture marks just the allowed spots.
