@@ -19,6 +19,8 @@ None.
 9. No card shows a shot that was cut short, and no such shot is counted as working.
 10. Every shot either comes to rest or jams, and no two marbles knock more than 100 times on a card.
 11. No sample, try or card starts an edge shooter anywhere but on an open spot, wholly outside the ring.
+12. With `--round`, the aim and the strength have one decimal, and are the same on the card as in the
+    account. Rules 3 to 5 hold for those very figures.
 
 ## Other rules
 - A marble that stops on the chalk is neither in nor out, so it spoils a shot as a target or as a
@@ -27,7 +29,12 @@ None.
   distance from their goals, and says that it fails. That doesn't mean that no shot exists.
 - The search has no randomness, so the same layout and options give the same card. It tries only aims
   that point at a marble, in hundredths of a degree, and speeds in whole mm/s. `--aim` and `--speed` are
-  rounded to those, and needn't be within the layout's `speed` line.
+  rounded to those, and needn't be within the layout's `speed` line. That line is read to the nearest mm/s.
+- `--round` rounds the shot before it's played, and not just the figures that are printed. The search
+  samples only whole tenths, so it may pick quite another shot than it does without `--round`.
+- With `--round`, a typed figure is rounded once, straight to tenths, so `--aim 13.249` is 13.2°.
+- With `--round`, if every marble lies between two tenths of a degree as seen from a spot, that spot's
+  samples are aimed at the nearest tenths, and miss.
 - The open spots take turns at being sampled, so none gets two samples more than another. The turns jump
   around the ring, so that a few samples, or the first successes, don't all come from one side of it.
 - A spot or an arc's end is written without a decimal point, so `90.0` is refused.
