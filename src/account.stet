@@ -15,9 +15,13 @@ pub fn starting_place(attempt: Attempt) -> Text {
   "x {start.x.to_fixed(1)}, y {start.y.to_fixed(1)}"
 }
 
-pub fn bearing(attempt: Attempt) -> Text { "{attempt.shot.degrees().to_fixed(2)}°" }
+pub fn bearing(attempt: Attempt) -> Text {
+  "{attempt.shot.degrees().to_fixed(attempt.precision.aim_decimals)}°"
+}
 
-pub fn strength(attempt: Attempt) -> Text { meters_a_second(F64(attempt.shot.speed)) }
+pub fn strength(attempt: Attempt) -> Text {
+  meters_a_second(F64(attempt.shot.speed), attempt.precision.speed_decimals)
+}
 
 // Nobody can see a hundredth of a degree, so this says where on the first marble to look.
 pub fn aim_hint(attempt: Attempt) -> Text {
@@ -68,7 +72,9 @@ fn entry(attempt: Attempt, knock: Knock) -> Entry {
   }
 }
 
-fn meters_a_second(speed: F64) -> Text { "{(speed / 1000.0).to_fixed(3)} m/s" }
+fn meters_a_second(speed: F64, decimals: Int = 3) -> Text {
+  "{(speed / 1000.0).to_fixed(decimals)} m/s"
+}
 
 // `is_as_asked` is none for a marble that may end anywhere.
 pub data Ending { text: Text, is_as_asked: Bool? }

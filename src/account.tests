@@ -73,3 +73,23 @@ test "a shot from a spot is told as a fixed shooter's would be there, with one m
   expect lines.remove(1) == "Spot {spot}°: set taw down at x {x}, y {y}."
   expect lines == report(Attempt(layout_file.parse("ring 400\nshooter taw {x} {y}\n{rest}"), shot))
 }
+
+test "in tenths, only the aim and the strength are told differently" {
+  layout = edge_ring_with("marble red 0 0\nout red")
+  shot = Shot { spot: 291, aim: 11_200, speed: 2000 }
+  var lines = report(Attempt(layout, shot))
+  lines[2] = lines[2].replace("Aim 112.00°", "Aim 112.0°")
+  lines[3] = lines[3].replace("Strength 2.000 m/s", "Strength 2.0 m/s")
+  expect report(Attempt(layout, shot, :tenths)) == lines
+  expect lines[2].starts_with("Aim 112.0°: ") and lines[3].starts_with("Strength 2.0 m/s: ")
+}
+
+test "every aim and strength in tenths is printed exactly, with one decimal" {
+  layout = ring_with("marble red 0 0\nout red")
+  for tenths in 0..3600 {
+    shot = Shot { aim: i32(tenths * 10), speed: (tenths % 100 + 1) * 100 }
+    attempt = Attempt(layout, shot, :tenths)
+    expect bearing(attempt) == "{tenths / 10}.{tenths % 10}°"
+    expect strength(attempt) == "{shot.speed / 1000}.{shot.speed / 100 % 10} m/s"
+  }
+}

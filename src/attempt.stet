@@ -5,19 +5,23 @@ import ./judge { all_goals_met }
 import ./layout { Layout }
 import ./physics { play }
 import ./run { Run, has_jam }
-import ./shot { Shot }
+import ./shot { Precision, Shot }
 import ./steadiness { misjudged_outcomes }
 
 // The layout has its shooter on the shot's spot.
 pub type Attempt {
   pub readonly layout: Layout,
   pub readonly shot: Shot,
+  pub readonly precision: Precision,
   pub readonly run: Run,
   pub readonly is_success: Bool,
   pub readonly misjudged: List<Bool>,
 }
   claim @run.last_rolls.size == @layout.marbles.size
   claim @is_success == all_goals_met(@layout, @run)
+
+  // The figures that are printed are the whole shot, and not a rounding of it.
+  claim @shot.fits(@precision)
 
   // No card shows a shot that was cut short, or two marbles that knock more than 100 times.
   claim not @run.is_jammed
@@ -28,10 +32,14 @@ pub type Attempt {
 // The names of the two marbles that knocked too often.
 pub data Jam { striker: Text, struck: Text }
 
-pub fn Attempt.new(given: Layout, shot: Shot) -> Attempt {
+pub fn Attempt.new(given: Layout, shot: Shot, precision: Precision = :fine) -> Attempt {
+  proved require shot.fits(precision)
+
   claim fails == has_jam(play(set_down(given, shot.spot), shot.velocity()).knocks)
   claim if succeeds {
-    identical(result.layout, set_down(given, shot.spot)) and result.shot == shot
+    identical(result.layout, set_down(given, shot.spot))
+      and result.shot == shot
+      and result.precision == precision
   }
 
   claim if succeeds { identical(result.run, play(result.layout, shot.velocity())) }
@@ -53,5 +61,5 @@ pub fn Attempt.new(given: Layout, shot: Shot) -> Attempt {
   }
 
   is_success = judge.is_success(layout, run)
-  Attempt { layout, shot, run, is_success, misjudged: misjudged_outcomes(given, shot) }
+  Attempt { layout, shot, precision, run, is_success, misjudged: misjudged_outcomes(given, shot) }
 }

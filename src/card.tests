@@ -51,3 +51,11 @@ test "a fixed shooter's card has nothing about spots" {
   card = row_of_three(1200)
   expect not card.contains("SPOT") and not card.contains("may shoot from")
 }
+
+test "a card in tenths has one decimal in its two large figures" {
+  layout = ring_with("marble red 0 0\nout red")
+  card = draw(Attempt(layout, Shot { aim: 130, speed: 2000 }, :tenths), ["Given."])
+  for figure in ["1.3°", "2.0 m/s"] {
+    expect card.contains("font-size='25' font-weight='bold'>{figure}</text>")
+  }
+}
