@@ -5,7 +5,7 @@ import ./judge { all_goals_met, is_success, shortfall }
 import ./layout { Layout, Spot, shooter }
 import ./physics { play }
 import ./run { Run, has_jam }
-import ./shot { Aim, Shot, full_turn, heading }
+import ./shot { Aim, Precision, Shot, full_turn, heading }
 import ./steadiness { survivals }
 
 pub type SampleCount = Int where 1 <= it <= 10_000_000
@@ -19,8 +19,13 @@ pub data Found { shot: Shot, successes: Int, jams: Size }
 type Outcome = worked | missed | jammed
 
 // Returns the nearest miss if no sample succeeds, and none if they all jam.
-pub fn best_shot(layout: Layout, samples: SampleCount, spots: [Spot?] = [none]) -> Found? {
-  spec sampled = sample_shots(layout, samples, spots)
+pub fn best_shot(
+  layout: Layout,
+  samples: SampleCount,
+  spots: [Spot?] = [none],
+  precision: Precision = :fine,
+) -> Found? {
+  spec sampled = sample_shots(layout, samples, spots, precision)
   spec working = sampled.filter(shot => outcome_of(layout, shot) is :worked)
   claim sampled.size == samples
   claim (result is none) == sampled.all(shot => outcome_of(layout, shot) is :jammed)
@@ -47,7 +52,7 @@ pub fn best_shot(layout: Layout, samples: SampleCount, spots: [Spot?] = [none]) 
     result is some(found) and survivals(layout, shot) <= survivals(layout, found.shot)
   }
 
-  shots = sample_shots(layout, samples, spots)
+  shots = sample_shots(layout, samples, spots, precision)
   (successes, misses) = sort_out(layout, shots)
   jam_count = shots.size - successes.size - misses.size
   if jam_count == shots.size { return none }
@@ -145,17 +150,24 @@ const speed_stride = 0.5698402909980532
 const spot_stride = 0.6180339887498949
 
 // The spots take turns, so that any first part of the samples is spread over them evenly too.
-fn sample_shots(layout: Layout, count: SampleCount, spots: [Spot?] = [none]) -> List<Shot> {
-  require not spots.is_empty()
+fn sample_shots(
+  layout: Layout,
+  count: SampleCount,
+  spots: [Spot?] = [none],
+  precision: Precision = :fine,
+) -> List<Shot> {
+  require not spots.is_empty(), speed_count(layout, precision) > 0
 
   claim result.size == count
   claim every shot in result { spots.has(shot.spot) }
   claim every shot in result { layout.slowest <= shot.speed <= layout.fastest }
 
   turns = spots.sorted_by(spot => (F64(spot else 0) * spot_stride).floor_mod(1.0))
-  aims = parallel.map(turns.first_items(count), spot => aims_at_marbles(set_down(layout, spot)))
+  aims =
+    parallel.map(turns.first_items(count), spot => aims_to_try(set_down(layout, spot), precision))
   rounds = count.ceil_div(turns.size)
-  speed_count = layout.fastest - layout.slowest + 1
+  slowest = layout.slowest.round_up(precision.speed_step)
+  speeds = speed_count(layout, precision)
   List.filled_by(count, i => {
     // Each spot has its own unbroken run of the sequence. Every nth item wouldn't cover the square.
     turn = i % turns.size
@@ -163,9 +175,14 @@ fn sample_shots(layout: Layout, count: SampleCount, spots: [Spot?] = [none]) -> 
     Shot {
       spot: turns[turn],
       aim: aims[turn][spread(index, aim_stride, aims[turn].size)],
-      speed: layout.slowest + spread(index, speed_stride, speed_count),
+      speed: slowest + spread(index, speed_stride, speeds) * precision.speed_step,
     }
   })
+}
+
+// Returns how many speeds of this precision are within the layout's `speed` line.
+pub fn speed_count(layout: Layout, precision: Precision) -> Int {
+  layout.fastest / precision.speed_step - layout.slowest.ceil_div(precision.speed_step) + 1
 }
 
 // Returns the sequence's item at `index`, scaled to be below `limit`.
@@ -174,11 +191,21 @@ fn spread(index: Int, stride: F64, limit: Int) -> Int {
   (fraction * F64(limit)).floor().to_int(0, limit - 1) else panic("the fraction is below 1")
 }
 
-// Any other aim moves no target. Even the smallest, farthest marble spans two aims.
-fn aims_at_marbles(layout: Layout) -> List<Aim> {
+// Even the smallest, farthest marble spans two fine aims, but it can lie between two tenths of a
+// degree. If they all do, every shot misses, so the samples go just beside them.
+fn aims_to_try(layout: Layout, precision: Precision) -> List<Aim> {
+  aims = aims_at_marbles(layout, precision)
+  if not aims.is_empty() { return aims }
+
+  step = precision.aim_step
+  aims_at_marbles(layout, :fine).map(aim => i32((aim + step / 2) / step * step % full_turn))
+}
+
+// Any other aim moves no target.
+fn aims_at_marbles(layout: Layout, precision: Precision = :fine) -> List<Aim> {
   hand = layout.marbles[shooter]
   var aims = List<Aim>()
-  for aim in 0..full_turn {
+  for aim in 0..full_turn by precision.aim_step {
     direction = heading(F64(aim) / 100.0)
     is_on_a_marble = layout.marbles[shooter + 1..].any(marble => {
       offset = marble.start - hand.start

@@ -1,5 +1,6 @@
 import random
 import ./edge { Arc, open_spots }
+import ./layout { Speed }
 import ./layout_file
 import ./samples { edge_ring_with, longest_rattle, ring_with, squeeze }
 
@@ -193,4 +194,55 @@ test "successes from all spots are ranked together, and so are misses" {
 
   expect best_shot(layout, 200, open_spots(layout))
     == Found { shot: ranked[0], successes: successes.size, jams: 0 }
+}
+
+test "samples in tenths reach every tenth that's on a marble and in the speed line, and no other" {
+  // The marble spans 4.17 degrees on each side of north.
+  layout = ring_with("marble red 0 0\nout red\nspeed {each("1 1.2", "0.901 1.299")}")
+  shots = sample_shots(layout, 3000, precision: :tenths)
+  expect Set.of(shots.map(shot => Int(shot.aim)))
+    == Set.of(List.filled_by(83, i => (10 * i - 410).floor_mod(full_turn)))
+  expect Set.of(shots.map(shot => Int(shot.speed))) == Set.of([1000, 1100, 1200])
+}
+
+test "the speeds in a speed line are counted" (one: Speed, other: Speed) {
+  (slowest, fastest) = (min(one, other), max(one, other))
+  layout = Layout { ..ring_with("marble red 0 0\nout red"), slowest, fastest }
+  speeds = List.filled_by(10_001, speed => speed).filter(speed => slowest <= speed <= fastest)
+  expect speed_count(layout, :fine) == speeds.size
+  expect speed_count(layout, :tenths) == speeds.count(speed => speed % 100 == 0)
+}
+
+test "a search in tenths ranks the round shots themselves" {
+  (speeds, has_success) = each(("0.2 2.5", true), ("0.01 0.46", false))
+  rest = "marble red 30 60\nout red\nwobble 3 20\nspeed {speeds}"
+  layout = each(ring_with(rest), edge_ring_with(rest, [Arc { from: 200, to: 202 }]))
+  shots = sample_shots(layout, 200, open_spots(layout), :tenths)
+  expect shots.all(shot => shot.aim % 10 == 0 and shot.speed % 100 == 0)
+  successes = shots.filter(shot => works(layout, shot))
+  expect successes.is_empty() != has_success
+
+  ranked = if has_success {
+    successes.first_items(10).sorted_by(shot => {
+      (-survivals(layout, shot), -survivals(layout, shot, 2.0), Int(shot.speed))
+    })
+  } else {
+    shots.sorted_by(shot => shortfall(layout, play(set_down(layout, shot.spot), shot.velocity())))
+  }
+
+  expect best_shot(layout, 200, open_spots(layout), :tenths)
+    == Found { shot: ranked[0], successes: successes.size, jams: 0 }
+}
+
+test "a marble that lies between two tenths of a degree is aimed just beside, and missed" {
+  // The marble spans 0.029 degrees on each side of a bearing that's 0.04 degrees from north.
+  layout = layout_file.parse(
+    "ring 50\nshooter taw {each(-7, 7)} -10000 5\nmarble red 0 0 5\nout red\nfriction 0.005"
+  )
+  expect search(layout, 20).successes > 0
+  expect aims_at_marbles(layout, :tenths).is_empty()
+  expect aims_to_try(layout, :tenths).all(aim => aim is 35_990 | 0 | 10)
+  expect best_shot(layout, 20, precision: :tenths) is some(found)
+    and found.successes == 0
+    and found.shot.fits(:tenths)
 }
