@@ -14,7 +14,7 @@ import ./layout_file { Mistake }
 import ./physics { play }
 import ./run { jam_limit }
 import ./search { Found, SampleCount }
-import ./shot { Shot }
+import ./shot { Precision, Shot }
 
 // The one way that a file is changed is by saving a card, which first looks at what's there.
 claim never uses files except [files.read, io.save]
@@ -40,9 +40,10 @@ data Options {
   layout: cli.File,
   card: cli.File,
   samples: SampleCount = 20_000,  // how many shots to try
-  spot: SpotOption?,              // start an edge shooter only here (clockwise from the top)
-  aim: Degrees?,                  // skip the search, and shoot this way (clockwise from the top)
-  speed: MetersASecond?,          // the speed in m/s that goes with --aim
+  spot: SpotOption?,  // start an edge shooter only here (clockwise from the top)
+  aim: Degrees?,  // skip the search, and shoot this way (clockwise from the top)
+  speed: MetersASecond?,  // the speed in m/s that goes with --aim
+  round: Bool,  // shoot only in whole tenths, so the aim and the strength have one decimal
 } where (aim is none) == (speed is none), "--aim and --speed go together"
 
 Options is cli.Cli {
@@ -51,6 +52,10 @@ Options is cli.Cli {
   spot as "--spot DEGREES",
   aim as "--aim DEGREES",
   speed as "--speed SPEED"
+}
+
+fn Options.precision(self) -> Precision {
+  if @round { :tenths } else { :fine }
 }
 
 table Exit    | code: u8 {
@@ -169,10 +174,12 @@ fn save_card(file: cli.File, svg: Str) {
 // Returns the shot, and a line or two that say where it came from.
 fn pick_shot(options: Options, layout: Layout, spots: [Spot?]) -> (Shot, List<Text>) {
   claim if options.aim is some(degrees) and options.speed is some(speed) {
-    succeeds and result.0 == Shot.nearest(degrees, speed, options.spot?.degrees)
+    succeeds
+      and result.0 == Shot.nearest(degrees, speed, options.spot?.degrees, options.precision())
   }
 
-  claim if options.aim is none and search.best_shot(layout, options.samples, spots) returns found {
+  claim if options.aim is none
+      and search.best_shot(layout, options.samples, spots, options.precision()) returns found {
     if found is some(best) {
       succeeds and result == (best.shot, search_summary(best, options.samples))
     } else {
@@ -180,12 +187,17 @@ fn pick_shot(options: Options, layout: Layout, spots: [Spot?]) -> (Shot, List<Te
     }
   }
 
+  precision = options.precision()
   if options.aim is some(degrees) and options.speed is some(speed) {
-    shot = Shot.nearest(degrees, speed, options.spot?.degrees)
+    shot = Shot.nearest(degrees, speed, options.spot?.degrees, precision)
     return (shot, ["The shot was given, not searched for."])
   }
 
-  found = search.best_shot(layout, options.samples, spots) else fail Failure {
+  if search.speed_count(layout, precision) == 0 {
+    fail bad_input("--round needs a whole tenth of a m/s within the layout's speed line")
+  }
+
+  found = search.best_shot(layout, options.samples, spots, precision) else fail Failure {
     exit: :bad_input,
     message: "every sampled shot jams: the same two marbles knock more than {jam_limit} times",
   }
@@ -279,7 +291,7 @@ fn run(options: Options) -> Exit {
   spots = pick_spots(options, layout)
   check_card_path(options)
   (shot, origin) = pick_shot(options, layout, spots)
-  attempt = Attempt(layout, shot) catch jam {
+  attempt = Attempt(layout, shot, options.precision()) catch jam {
     fail Failure {
       exit: :bad_input,
       message: "this shot jams: {jam.striker} and {jam.struck} knock more than {jam_limit} times",

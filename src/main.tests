@@ -408,3 +408,169 @@ test "--spot takes only a whole number from 0 to 359" with scenarios {
     expect read_file("card.svg") is none
   })
 }
+
+test "--round gives a typed shot with one decimal, and changes no other line" with scenarios {
+  with_tool(() => {
+    write_file("fixed", two_birds.replace("edge", "-40 -225"))
+    result = run_command("fixed card.svg --aim 13.2 --speed 1.5 --round")
+    expect result.exit_code == 0
+    expect result.stdout == """
+      The shot was given, not searched for.
+      Successful shot.
+      Aim 13.2°: 15.9 mm right of blue's center.
+      Strength 1.5 m/s: enough to roll 1.91 m on its own.
+      Works in 17 of 63 tries (aim off by up to 0.5°, speed by up to 10%).
+      1. 0.101 s: taw hits blue at 0.598 m/s
+      2. 0.166 s: taw hits red at 1.052 m/s
+      3. 0.225 s: blue hits green at 0.598 m/s
+      taw ends 360 mm outside the line
+      blue ends 62 mm inside the line
+      red ends 1129 mm outside the line
+      green ends 123 mm outside the line
+      yellow stays inside, untouched
+      violet stays inside, untouched
+
+      """
+
+    fine = result.stdout.replace("13.2°", "13.20°").replace("1.5 m/s", "1.500 m/s")
+    expect run_command("fixed card.svg --aim 13.2 --speed 1.5")
+      == CommandResult { exit_code: 0, stdout: fine }
+  })
+}
+
+test "--round plays the rounded shot, and not the one that was typed" with scenarios {
+  with_tool(() => {
+    write_file("edge", two_birds)
+    shot = each("123.9 --speed 1.3", "123.85 --speed 1.25", "123.949 --speed 1.3499")
+    result = run_command("edge card.svg --round --spot 291 --aim {shot}")
+    expect result.exit_code == 0
+    expect result.stdout == """
+      The shot was given, not searched for.
+      Successful shot.
+      Spot 291°: set taw down at x -196.5, y 75.4.
+      Aim 123.9°: 10.1 mm left of green's center.
+      Strength 1.3 m/s: enough to roll 1.44 m on its own.
+      Works in 63 of 63 tries (aim off by up to 0.5°, speed by up to 10%).
+      1. 0.090 s: taw hits green at 1.017 m/s
+      2. 0.253 s: taw hits red at 0.678 m/s
+      taw ends 136 mm inside the line
+      blue stays inside, untouched
+      red ends 381 mm outside the line
+      green ends 1010 mm outside the line
+      yellow stays inside, untouched
+      violet stays inside, untouched
+
+      """
+  })
+}
+
+test "a shot that works only until it's rounded is a miss" with scenarios {
+  with_tool(() => {
+    expect run_command("easy card.svg --aim 0 --speed 0.74").exit_code == 0
+    result = run_command("easy card.svg --aim 0 --speed 0.74 --round")
+    expect result.exit_code == 1 and result.stdout.lines()[1] == "This shot fails."
+  })
+}
+
+const one_further = "ring 400\nshooter taw 0 -220\nmarble red 0 60\nout red\n"
+
+test "--round gives a full turn as 0.0, and keeps a whole number's decimal" with scenarios {
+  with_tool(() => {
+    write_file("further", one_further)
+    result = run_command("further card.svg --aim {each("360", "359.95")} --speed 2 --round")
+    expect result.exit_code == 0
+    expect result.stdout == """
+      The shot was given, not searched for.
+      Successful shot.
+      Aim 0.0°: straight at red.
+      Strength 2.0 m/s: enough to roll 3.40 m on its own.
+      Works in 63 of 63 tries (aim off by up to 0.5°, speed by up to 10%).
+      1. 0.135 s: taw hits red at 1.921 m/s
+      taw ends 140 mm inside the line
+      red ends 2680 mm outside the line
+
+      """
+  })
+}
+
+test "a search with --round takes the one tenth in the speed line" with scenarios {
+  with_tool(() => {
+    write_file(
+      "far",
+      "ring 3048\nshooter taw edge 5\narc 270 270\nmarble red 1480 0 5\nout red\nspeed 2.45 2.55\n",
+    )
+    result = run_command("far card.svg --samples 1 --round")
+    expect result.exit_code == 0
+    expect result.stdout == """
+      1 of 1 sampled shots worked.
+      Successful shot.
+      Spot 270°: set taw down at x -1527.5, y 0.0.
+      Aim 90.0°: straight at red.
+      Strength 2.5 m/s: enough to roll 5.31 m on its own.
+      Works in 21 of 63 tries (aim off by up to 0.5°, speed by up to 10%).
+      1. 1.448 s: taw hits red at 1.648 m/s
+      taw ends 41 mm inside the line
+      red ends 2035 mm outside the line
+
+      """
+  })
+}
+
+test "a search with --round is refused if the speed line has no whole tenth" with scenarios {
+  with_tool(() => {
+    write_file("narrow", one_further + "speed {each("1.21 1.29", "1.201 1.299", "0.01 0.099")}")
+    expect run_command("narrow card.svg --round")
+      == refusal("--round needs a whole tenth of a m/s within the layout's speed line")
+    expect read_file("card.svg") is none
+  })
+}
+
+test "a typed shot with --round needn't be in the speed line, and is at least 0.1 m/s"
+    with scenarios {
+  with_tool(() => {
+    write_file("narrow", one_further + "speed 1.21 1.29")
+    result = run_command("narrow card.svg --round --aim 0.5 --speed {each("0.1", "0.01")}")
+    expect result.exit_code == 1
+    expect result.stdout == """
+      The shot was given, not searched for.
+      This shot fails.
+      Aim 0.5°: at no marble in reach.
+      Strength 0.1 m/s: enough to roll 0.01 m on its own.
+      Works in 0 of 63 tries (aim off by up to 0.5°, speed by up to 10%).
+      taw ends 4 mm outside the line
+      red stays inside, untouched (not as asked)
+
+      """
+  })
+}
+
+test "round figures that are found are on the card, and give the same shot when they're typed in"
+    with scenarios {
+  with_tool(() => {
+    (layout, spot) = each(
+      (one_target + "", ""),
+      (too_weak + "", ""),
+      (squeeze + "bounce 0.3", ""),
+      (two_birds + "arc 291 291", " --spot 291"),
+    )
+    write_file("layout", layout)
+    found = run_command("layout card.svg --samples 100 --round")
+    card = read_file("card.svg") else panic("a card was saved")
+    aim = (found.stdout.cut_text("\nAim ").1 else panic("an aim")).cut_text("°").0
+    speed = (found.stdout.cut_text("\nStrength ").1 else panic("a strength")).cut(' ').0
+    expect aim.cut('.').1?.size == 1 and speed.cut('.').1?.size == 1
+    expect card.contains("bold'>{aim}°</text>") and card.contains("bold'>{speed} m/s</text>")
+
+    // Without --round, the figures gain only zeros.
+    given = run_command("layout card.svg --aim {aim} --speed {speed}{spot}")
+    told = given.stdout
+      .replace("Aim {aim}0°", "Aim {aim}°")
+      .replace("Strength {speed}00 ", "Strength {speed} ")
+      .trim_prefix("The shot was given, not searched for.")
+    expect given.exit_code == found.exit_code and found.stdout.ends_with(told)
+  })
+}
+
+test "--help mentions --round" with scenarios {
+  with_tool(() => { expect run_command("--help").stdout.contains("  --round ") })
+}

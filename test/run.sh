@@ -49,3 +49,10 @@ for name in two-birds ringer; do
   grep -q '^Spot ' account
   test "$(sed -n 's/^Works in \([0-9]*\) of 63 .*/\1/p' account)" -ge 55
 done
+
+# Each example has a successful shot in round figures too.
+for layout in "$(dirname "$0")"/../examples/*.txt; do
+  "$PROGRAM" "$layout" card.svg --round > account
+  grep -Eq '^Aim [0-9]+\.[0-9]°' account
+  grep -Eq '^Strength [0-9]+\.[0-9] m/s' account
+done
