@@ -187,6 +187,11 @@ fn pick_shot(options: Options, layout: Layout, spots: [Spot?]) -> (Shot, List<Te
     }
   }
 
+  claim if succeeds { result.0.fits(options.precision()) }
+
+  // Rounding never takes a searched strength outside the layout's `speed` line.
+  claim if succeeds and options.aim is none { layout.slowest <= result.0.speed <= layout.fastest }
+
   precision = options.precision()
   if options.aim is some(degrees) and options.speed is some(speed) {
     shot = Shot.nearest(degrees, speed, options.spot?.degrees, precision)
@@ -262,6 +267,14 @@ fn run(options: Options) -> Exit {
 
   claim before card.draw(drawn, _) {
     options.spot is none or drawn.shot.spot == options.spot?.degrees
+  }
+
+  // With --round, the shot that's played and judged is itself in whole tenths.
+  claim before card.draw(drawn, _) {
+    (drawn.precision is :tenths) == options.round
+      and if options.round {
+        drawn.shot.aim % 10 == 0 and drawn.shot.speed % 100 == 0 and drawn.shot.speed >= 100
+      }
   }
 
   claim before io.save(_, contents) {

@@ -39,6 +39,9 @@ pub fn best_shot(
   }
 
   claim if result is some(found) { spots.has(found.shot.spot) }
+  claim if result is some(found) {
+    found.shot.fits(precision) and layout.slowest <= found.shot.speed <= layout.fastest
+  }
 
   // A miss is never chosen over a success, or passed off as one.
   claim if result is some(found) {
@@ -159,7 +162,7 @@ fn sample_shots(
   require not spots.is_empty(), speed_count(layout, precision) > 0
 
   claim result.size == count
-  claim every shot in result { spots.has(shot.spot) }
+  claim every shot in result { spots.has(shot.spot) and shot.fits(precision) }
   claim every shot in result { layout.slowest <= shot.speed <= layout.fastest }
 
   turns = spots.sorted_by(spot => (F64(spot else 0) * spot_stride).floor_mod(1.0))
@@ -182,6 +185,13 @@ fn sample_shots(
 
 // Returns how many speeds of this precision are within the layout's `speed` line.
 pub fn speed_count(layout: Layout, precision: Precision) -> Int {
+  // The count is 0 only if no such speed is there.
+  claim every speed in layout.slowest..=layout.fastest {
+    if speed % precision.speed_step == 0 { result > 0 }
+  }
+
+  claim (result > 0) == (layout.slowest.round_up(precision.speed_step) <= layout.fastest)
+
   layout.fastest / precision.speed_step - layout.slowest.ceil_div(precision.speed_step) + 1
 }
 
@@ -194,6 +204,8 @@ fn spread(index: Int, stride: F64, limit: Int) -> Int {
 // Even the smallest, farthest marble spans two fine aims, but it can lie between two tenths of a
 // degree. If they all do, every shot misses, so the samples go just beside them.
 fn aims_to_try(layout: Layout, precision: Precision) -> List<Aim> {
+  claim every aim in result { aim % precision.aim_step == 0 }
+
   aims = aims_at_marbles(layout, precision)
   if not aims.is_empty() { return aims }
 
@@ -203,6 +215,8 @@ fn aims_to_try(layout: Layout, precision: Precision) -> List<Aim> {
 
 // Any other aim moves no target.
 fn aims_at_marbles(layout: Layout, precision: Precision = :fine) -> List<Aim> {
+  claim every aim in result { aim % precision.aim_step == 0 }
+
   hand = layout.marbles[shooter]
   var aims = List<Aim>()
   for aim in 0..full_turn by precision.aim_step {

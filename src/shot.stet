@@ -31,6 +31,8 @@ pub fn Shot.nearest(
 ) -> Shot {
   require 0.0 <= degrees <= 360.0, 0.01 <= meters_a_second <= 10.0
 
+  claim result.fits(precision)
+
   if precision is :tenths {
     return Shot {
       aim: i32(nearest_tenths(degrees) * precision.aim_step % full_turn),
