@@ -10,6 +10,7 @@ browser. The account is printed too. It can also find the spot on the ring's edg
     ./marbles examples/ringer.txt card.svg --samples 200000           # search harder
     ./marbles examples/two-birds.txt card.svg --aim 13.2 --speed 1.5  # replay a shot of your own
     ./marbles examples/two-birds-edge.txt card.svg                    # find the spot too
+    ./marbles examples/two-birds.txt card.svg --round                 # figures with one decimal
 
 An aim is in degrees clockwise from the top of the card, and a speed is in m/s. The command exits with
 0 for a successful shot, 1 if the card shows a miss, 2 for bad input or a jam, and 3 if the card can't be
@@ -20,6 +21,23 @@ alone, with exit code 2, or 3 if it can't be read to find out. A link counts as 
 
 The examples take under a second. Marbles that touch knock many times, so with the default 20,000
 samples a packed rack of 15 takes about 15 seconds and one of 100 takes minutes. Lower `--samples` there.
+
+## Round figures
+
+With `--round`, the account and the card give the aim and the strength with one decimal each:
+
+    Aim 13.2°: 15.9 mm right of blue's center.
+    Strength 1.5 m/s: enough to roll 1.91 m on its own.
+
+It goes with every other option, and the other numbers keep their decimals. The shot itself is rounded,
+so the verdict, the knocks and the tries are those of the figures that you hand out.
+
+- A search samples only whole tenths of a degree and of a m/s, within the layout's `speed` line. So it may
+  pick another shot than it would without `--round`, or find none if only a finer one works. There are far
+  fewer such shots, so one may be sampled, and counted, many times.
+- If the `speed` line has no whole tenth, as with `speed 1.21 1.29`, a search is refused with exit code 2.
+- `--aim` and `--speed` go to the nearer tenth, and a half goes up. 360.0° is 0.0°, and the least strength
+  is 0.1 m/s. A shot that only just works can miss once it's rounded, and the card then says so.
 
 ## Jams
 
@@ -135,6 +153,9 @@ These are refused with exit code 2, before any search:
   they all jam. It compares the first successes, one for every 20 samples, and none of those survives more
   of the 63 misjudged tries than the shot that it returns. The count of those tries is right too. Where
   the samples and the tries are aimed is only tested.
+- *Round figures.* With `--round`, the card's shot has an aim and a strength in whole tenths, of at least
+  0.1 m/s. A searched strength is within the layout's `speed` line, as that was read. Which tenth a typed
+  figure goes to, and how the figures are printed, are only tested.
 - *The account.* Line N tells knock N, with its two marbles, its time and its closing speed, and there
   are as many of those lines as knocks. The saved card, the printed account and the choice between
   success and miss for the exit code all come from one run: that of the shot that the search returned or
@@ -163,11 +184,11 @@ If the check fails, the program stops and saves no card.
   itself.
 - That a shot plays the same in any order of the layout's lines, and which knock of an instant is first.
 - How ties between steady shots are broken, and which miss is the nearest.
-- Links, pipes and devices at CARD, and the messages and exit codes for a jam, a spot or a file
-  that's refused.
+- Links, pipes and devices at CARD, and the messages and exit codes for a jam, a spot, a `speed` line
+  or a file that's refused.
 - Reading layouts, the rest of the account's wording, and the drawing.
 - That the replay shows the simulated positions, and that each row of the card matches its printed line
   and lights up as its two marbles touch.
-- That the printed spot, aim and strength give the same shot when they're typed back in, and so does a
-  shooter that's fixed at the printed x and y.
+- That the printed spot, aim and strength give the same shot when they're typed back in, with round
+  figures too, and so does a shooter that's fixed at the printed x and y.
 - That one open spot is searched as a fixed shooter is, and that the picture marks just the allowed spots.
