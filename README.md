@@ -123,46 +123,46 @@ These are refused with exit code 2, before any search:
 
 ## How sure it is
 
-**Proved,** for every run that doesn't crash.
+**Proved,** for every run that doesn't crash. Three jobs that these rules rest on are only tested: reading
+the layout's file, sending the shooter off at the aim and the strength that are printed, and drawing the card.
 - *The layout.* Its marbles start clear of each other, to a billionth of a millimeter. (For an edge
-  shooter, see *Spots*.) Each has its own name, and at least one is a target. That they're the ones in the
-  file is only tested.
-- *Spots.* Arcs allow just the spots that they cover, each once. The search is given just the allowed spots
-  on which the shooter overlaps no marble, or only `--spot`, and every sample is from one of those. A
-  shot's tries and its card start from its own spot, with every other marble where it was. A spot's x and
-  y, and that the spots share the samples evenly, are only tested.
+  shooter, see *Spots*.) Each has its own name, and at least one is a target.
+- *Spots.* Arcs allow just the spots that they cover. The search is given all the open spots, or only
+  `--spot`, and samples no others. A shot's tries and its card start from its own spot, with every other
+  marble where it was. A spot's x and y, and that the spots share the samples evenly, are only tested.
 - *Rolling.* A marble's position, velocity and resting place follow the laws of steady braking to within
-  0.00001 mm or mm/s, rounding included, and it never overshoots where it stops. That covers any allowed
-  friction, and rolls of up to 100 m/s that start in a shot's first hour and within 100 km. That a shot
-  stays inside those limits isn't proved, and a tiny marble that's squeezed hard does go faster.
+  0.00001 mm or mm/s, and it never overshoots where it stops. That covers any allowed friction, and rolls
+  of up to 100 m/s that start in a shot's first hour and within 100 km. A tiny marble that's squeezed hard
+  can go faster, and then isn't covered.
 - *Paths.* In every shot that's tried, each marble starts where the layout or the spot puts it, and only
   the shooter is moving. A marble changes course only at a recorded knock, and goes on from just where it
   had got to, with the layout's friction. The verdict judges the end of that path.
-- *Knocks.* In every shot that's tried, knocks are recorded in time order, and each is the very next
-  contact that the collision solver finds among all the marbles. No pair is overlooked, and no contact is
-  left when the shot ends, unless it jams. The solver's search never stops at a time that its own measure
-  calls a new overlap, deeper than a graze. That it finds every contact isn't proved, so neither is all of
-  "marbles never pass through each other", or that a knock is never repeated. Both are checked, as below.
-- *Jams.* Every shot ends: either it jams, or no contact is left and the marbles roll to rest. It jams just
-  when two marbles have knocked 101 times, and no knock follows that one. No sample or try that jams is
-  counted as working. A card's shot never jams, so no two marbles knock more than 100 times in it.
+- *Knocks.* In every shot that's tried, knocks are recorded in time order. Every pair of marbles is watched,
+  and each knock is the earliest contact that was found. Unless the shot jams, it goes on until no more are
+  found. It isn't proved that every contact is found, so it isn't proved that marbles never pass through
+  each other, or that no knock is repeated. Both are checked for the card's shot, as below.
+- *Jams.* Every shot ends, by jamming or by rolling to rest. It jams just when two marbles have knocked 101
+  times, and no knock follows that one. No sample or try that jams is counted as working. A card's shot
+  never jams, so no two marbles knock more than 100 times in it.
 - *The verdict.* It's "Successful shot" exactly when every target ends wholly outside the ring and every
   protected marble wholly inside.
-- *The search.* It takes as many samples as you ask for, and the printed counts are of those that succeed
-  and those that jam. It returns a success if there is one, never a shot that jams, and nothing only if
-  they all jam. It compares the first successes, one for every 20 samples, and none of those survives more
-  of the 63 misjudged tries than the shot that it returns. The count of those tries is right too. Where
-  the samples and the tries are aimed is only tested.
-- *Round figures.* With `--round`, the card's shot has an aim and a strength in whole tenths, of at least
-  0.1 m/s. A searched strength is within the layout's `speed` line, as that was read. Which tenth a typed
-  figure goes to, and how the figures are printed, are only tested.
-- *The account.* Line N tells knock N, with its two marbles, its time and its closing speed, and there
-  are as many of those lines as knocks. The saved card, the printed account and the choice between
-  success and miss for the exit code all come from one run: that of the shot that the search returned or
-  you gave, on the layout that was read. What the card makes of that run is only tested.
-- *Your files.* The command changes a file only by saving a card, and only after it has looked at that path
-  and found no ordinary file, an empty one or one that begins with `<svg`. It looks before the search and
-  again as it saves, so only what another program writes in that last moment could be lost.
+- *The search.* It takes as many samples as you ask for, and rightly counts those that work and those that
+  jam. If any sample works, you get one that does. A shot that wasn't sampled may work even if none did.
+  You never get a shot that jams, and get no shot only if every sample jams. A searched strength is within
+  the layout's `speed` line, read to the nearest mm/s. That the samples are well spread is only tested.
+- *Steadiness.* The search compares the first successes that it finds, up to one for every 20 samples.
+  None of those works in more of its 63 misjudged tries than the shot that you get, and those tries are
+  rightly counted. That they're off by what the `wobble` line says is only tested.
+- *Round figures.* With `--round`, the shot that's played has an aim and a strength in whole tenths, and
+  is at least 0.1 m/s. Which tenth a typed figure goes to is only tested.
+- *The account.* It has one numbered line for each knock, in order, with its two marbles, its time and its
+  closing speed. The card, the account and whether the command reports a success all come from one playing
+  of the shot that was found or given. The lines for the aim, the strength and where each marble ends are
+  only tested.
+- *Your files.* The command changes a file only by saving a card. It looks at CARD before the search and
+  again just before it saves, and leaves an ordinary file alone unless it's empty or begins with `<svg`.
+  So an SVG of your own at CARD can be replaced, even though it isn't a card. So can a file that another
+  program puts there after that last look.
 
 **Checked for every sample, try and card.** An edge shooter is set down only on an open spot, and wholly
 outside the ring. Otherwise the program stops and saves no card.
@@ -182,7 +182,9 @@ If the check fails, the program stops and saves no card.
 - That the check above refuses spoiled runs, and passes on random crowds and packed racks, or on their
   knocks so far if they jam. The distance to a segment, which it shares with the solver, is tested by
   itself.
-- That a shot plays the same in any order of the layout's lines, and which knock of an instant is first.
+- That a shot plays the same in any order of the layout's lines.
+- Which of several knocks at one instant is first. That's known to go wrong at times, as in a touching row,
+  and can change the verdict. See REVIEWS.md.
 - How ties between steady shots are broken, and which miss is the nearest.
 - Links, pipes and devices at CARD, and the messages and exit codes for a jam, a spot, a `speed` line
   or a file that's refused.
