@@ -574,3 +574,171 @@ test "round figures that are found are on the card, and give the same shot when 
 test "--help mentions --round" with scenarios {
   with_tool(() => { expect run_command("--help").stdout.contains("  --round ") })
 }
+
+test "in a touching row, the pair that closes fastest knocks first" with scenarios {
+  with_tool(() => {
+    write_file(
+      "layout",
+      """
+        ring 400
+        bounce 0.5
+        shooter taw 0 -220 19
+        marble a 0 30
+        marble b 0 46
+        marble c 0 62
+        out a
+        """,
+    )
+    result = run_command("layout card.svg --aim 0 --speed 1.6")
+    expect result.exit_code == 0
+    expect result.stdout == """
+      The shot was given, not searched for.
+      Successful shot.
+      Aim 0.00°: straight at a.
+      Strength 1.600 m/s: enough to roll 2.17 m on its own.
+      Works in 54 of 63 tries (aim off by up to 0.5°, speed by up to 10%).
+      1. 0.149 s: taw hits a at 1.512 m/s
+      2. 0.149 s: a hits b at 1.420 m/s
+      3. 0.149 s: b hits c at 1.065 m/s
+      4. 0.149 s: taw hits a at 0.309 m/s
+      5. 0.149 s: a hits b at 0.379 m/s
+      6. 0.149 s: taw hits a at 0.130 m/s
+      taw ends 30 mm inside the line
+      a ends 20 mm outside the line
+      b ends 95 mm outside the line
+      c ends 396 mm outside the line
+
+      """
+  })
+}
+
+test "in a dead heat, the left marble is hit first" with scenarios {
+  with_tool(() => {
+    write_file(
+      "layout",
+      """
+        ring 400
+        shooter taw 0.2 -100
+        marble left -7.8 0
+        marble right 8.2 0
+        out left
+        stay right
+        """,
+    )
+    result = run_command("layout card.svg --aim 0 --speed 0.7")
+    expect result.exit_code == 0
+    expect result.stdout == """
+      The shot was given, not searched for.
+      Successful shot.
+      Aim 0.00°: 8.0 mm right of left's center.
+      Strength 0.700 m/s: enough to roll 0.42 m on its own.
+      Works in 25 of 63 tries (aim off by up to 0.5°, speed by up to 10%).
+      1. 0.130 s: taw hits left at 0.540 m/s
+      2. 0.130 s: taw hits right at 0.283 m/s
+      taw ends 168 mm inside the line
+      left ends 19 mm outside the line
+      right ends 126 mm inside the line
+
+      """
+  })
+}
+
+test "in a dead heat with neither further left, the lower marble is hit first" with scenarios {
+  with_tool(() => {
+    write_file(
+      "layout",
+      """
+        ring 400
+        shooter taw -104.6 -7.6
+        marble high -4.6 0.4
+        marble low -4.6 -15.6
+        out low
+        stay high
+        """,
+    )
+    result = run_command("layout card.svg --aim 90 --speed 0.8")
+    expect result.exit_code == 0
+    expect result.stdout == """
+      The shot was given, not searched for.
+      Successful shot.
+      Aim 90.00°: 8.0 mm left of low's center.
+      Strength 0.800 m/s: enough to roll 0.54 m on its own.
+      Works in 32 of 63 tries (aim off by up to 0.5°, speed by up to 10%).
+      1. 0.112 s: taw hits low at 0.636 m/s
+      2. 0.112 s: taw hits high at 0.334 m/s
+      taw ends 163 mm inside the line
+      high ends 110 mm inside the line
+      low ends 106 mm outside the line
+
+      """
+  })
+}
+
+test "a row of 15.9 mm marbles touches, and passes the knock on in turn" with scenarios {
+  with_tool(() => {
+    write_file(
+      "layout",
+      """
+        ring 400
+        shooter taw 0 -220 19
+        marble a 0 0 15.9
+        marble b 0 15.9 15.9
+        marble c 0 31.8 15.9
+        marble d 0 47.7 15.9
+        marble e 0 63.6 15.9
+        marble f 0 79.5 15.9
+        marble g 0 95.4 15.9
+        marble far 4 180
+        out far
+        """,
+    )
+    result = run_command("layout card.svg --aim 0 --speed 1.5")
+    expect result.exit_code == 0
+    expect result.stdout == """
+      The shot was given, not searched for.
+      Successful shot.
+      Aim 0.00°: straight at a.
+      Strength 1.500 m/s: enough to roll 1.91 m on its own.
+      Works in 63 of 63 tries (aim off by up to 0.5°, speed by up to 10%).
+      1. 0.139 s: taw hits a at 1.418 m/s
+      2. 0.139 s: a hits b at 1.699 m/s
+      3. 0.139 s: b hits c at 1.614 m/s
+      4. 0.139 s: c hits d at 1.533 m/s
+      5. 0.139 s: d hits e at 1.457 m/s
+      6. 0.139 s: e hits f at 1.384 m/s
+      7. 0.139 s: f hits g at 1.315 m/s
+      8. 0.139 s: taw hits a at 0.338 m/s
+      9. 0.139 s: a hits b at 0.409 m/s
+      10. 0.139 s: b hits c at 0.392 m/s
+      11. 0.139 s: c hits d at 0.377 m/s
+      12. 0.139 s: d hits e at 0.361 m/s
+      13. 0.139 s: e hits f at 0.347 m/s
+      14. 0.139 s: taw hits a at 0.084 m/s
+      15. 0.139 s: a hits b at 0.106 m/s
+      16. 0.139 s: b hits c at 0.105 m/s
+      17. 0.139 s: c hits d at 0.104 m/s
+      18. 0.139 s: d hits e at 0.103 m/s
+      19. 0.139 s: taw hits a at 0.025 m/s
+      20. 0.139 s: a hits b at 0.034 m/s
+      21. 0.139 s: b hits c at 0.037 m/s
+      22. 0.139 s: c hits d at 0.039 m/s
+      23. 0.139 s: taw hits a at 0.010 m/s
+      24. 0.139 s: a hits b at 0.017 m/s
+      25. 0.139 s: b hits c at 0.020 m/s
+      26. 0.139 s: taw hits a at 0.007 m/s
+      27. 0.139 s: a hits b at 0.012 m/s
+      28. 0.139 s: taw hits a at 0.005 m/s
+      29. 0.195 s: g hits far at 1.177 m/s
+      taw ends 180 mm inside the line
+      a ends 184 mm inside the line
+      b ends 167 mm inside the line
+      c ends 150 mm inside the line
+      d ends 131 mm inside the line
+      e ends 101 mm inside the line
+      f ends 4 mm outside the line
+      g ends 2 mm outside the line
+      far ends 1010 mm outside the line
+
+      """
+  })
+}
