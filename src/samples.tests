@@ -75,6 +75,58 @@ pub fn squeeze(edit rng: random.Rng) -> Layout {
   ])
 }
 
+// Returns a shot straight at a row of touching marbles. The row lies anywhere on the ground, and the
+// layout lists it from near to far.
+pub fn shot_at_a_row(edit rng: random.Rng) -> (Layout, Vector) {
+  course = Course(edit rng)
+  sizes = [[160, 160], [159, 159], [rng.between(100, 250), rng.between(100, 250)]][rng.below(3)]
+  var marbles: List<Marble> = [course.marble(-2 * rng.between(300, 3000), 0, 190)], ahead = 0
+  for _ in 0..rng.between(2, 7) {
+    size = sizes[rng.below(2)]
+    marbles.push(course.marble(ahead + size, 0, size))
+    ahead += 2 * size
+  }
+
+  course.shot(edit rng, marbles)
+}
+
+// Returns a shot that passes exactly between two marbles of one size, and reaches both at once.
+pub fn dead_heat(edit rng: random.Rng) -> (Layout, Vector) {
+  course = Course(edit rng)
+  (taw, size) = (rng.between(100, 600), rng.between(50, 600))
+  aside = rng.between(size, size + taw - 1)
+  course.shot(edit rng, [
+    course.marble(-rng.between(1200, 6000), 0, taw),
+    course.marble(0, aside, size),
+    course.marble(0, -aside, size),
+  ])
+}
+
+// A line across the ground. Places on it are worked out in whole hundredths of a millimeter, so
+// they're exact until they're read as floats, like a layout's figures. `step` is five of those long.
+type Course { origin: (Int, Int), step: (Int, Int) }
+
+fn Course.new(edit rng: random.Rng) -> Course {
+  far = [1000, 20_000, 950_000][rng.below(3)]
+  steps = [(0, 5), (5, 0), (0, -5), (-5, 0), (3, 4), (-4, 3), (4, -3), (-3, -4)]
+  Course { origin: (rng.between(-far, far), rng.between(-far, far)), step: steps[rng.below(8)] }
+}
+
+// `ahead` and `aside` are in steps, and so is the radius.
+fn Course.marble(self, ahead: Int, aside: Int, radius: Int) -> Marble {
+  x = @origin.0 + ahead * @step.0 + aside * @step.1
+  y = @origin.1 + ahead * @step.1 - aside * @step.0
+  start = vec2(F64(x) / 100.0, F64(y) / 100.0)
+  Marble { name: "at {x},{y}", start, radius: F64(radius) / 20.0 }
+}
+
+// The shooter is fast enough to get there on any ground.
+fn Course.shot(self, edit rng: random.Rng, take marbles: List<Marble>) -> (Layout, Vector) {
+  layout = on_any_ground(edit rng, marbles)
+  speed = (2.0 * layout.braking() * 310.0).sqrt() + rng.float() * 7000.0
+  (layout, heading(F64(@step.0).atan2(F64(@step.1)).to_degrees()) * speed)
+}
+
 // Returns a velocity that's slow enough to leave a huddle together.
 pub fn gentle_shot(edit rng: random.Rng) -> Vector {
   degrees = if rng.chance(0.5) { 30.0 * F64(rng.below(12)) } else { rng.float() * 360.0 }
