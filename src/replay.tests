@@ -1,5 +1,7 @@
 import random
 import vectors { vec2 }
+import ./layout { Layout }
+import ./layout_file
 import ./physics { play }
 import ./samples { crowd, ring_with }
 import ./shot { heading }
@@ -53,4 +55,27 @@ test "a harder shot is slowed more" {
   run = play(layout, vec2(0.0, speed))
   view = View(layout, run)
   expect Timeline(run, view, view.tracks(layout, run)).slowdown == slowdown
+}
+
+fn pauses_of(layout: Layout, run: Run) -> List<F64> {
+  view = View(layout, run)
+  Timeline(run, view, view.tracks(layout, run)).pauses
+}
+
+test "a touching row gets one pause, and the knock after it gets another" {
+  layout = layout_file.parse("""
+    ring 400
+    shooter taw 0 -220 19
+    marble a 0 0 15.9
+    marble b 0 15.9 15.9
+    marble c 0 31.8 15.9
+    marble d 0 47.7 15.9
+    marble e 0 63.6 15.9
+    marble f 0 79.5 15.9
+    marble g 0 95.4 15.9
+    marble far 4 180
+    out far
+    """)
+  pauses = pauses_of(layout, play(layout, vec2(0.0, 1500.0)))
+  expect pauses.map(time => time.to_fixed(3)) == ["0.139", "0.195"]
 }
