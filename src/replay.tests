@@ -3,7 +3,7 @@ import vectors { vec2 }
 import ./layout { Layout }
 import ./layout_file
 import ./physics { play }
-import ./samples { crowd, ring_with }
+import ./samples { crowd, dead_heat, huddle, ring_with, shot_at_a_row }
 import ./shot { heading }
 
 // Works out where a viewer draws the marble, as the SVG standard says to.
@@ -78,4 +78,19 @@ test "a touching row gets one pause, and the knock after it gets another" {
     """)
   pauses = pauses_of(layout, play(layout, vec2(0.0, 1500.0)))
   expect pauses.map(time => time.to_fixed(3)) == ["0.139", "0.195"]
+}
+
+// In these layouts, knocks that are under a nanosecond apart are at one instant by the figures.
+test "each of the first ten instants gets just one pause" (seed: u32) {
+  var rng = random.new(seed)
+  rack = (huddle(edit rng, [7.95, 12.5], 0.0), heading(rng.float() * 360.0) * 1500.0)
+  for (layout, velocity) in [shot_at_a_row(edit rng), dead_heat(edit rng), rack] {
+    run = play(layout, velocity)
+    var instants = List<F64>()
+    for knock in run.knocks {
+      if instants.all(instant => knock.time - instant > 1e-9) { instants.push(knock.time) }
+    }
+
+    expect pauses_of(layout, run) == instants.first_items(10)
+  }
 }
