@@ -21,6 +21,9 @@ None.
 11. No sample, try or card starts an edge shooter anywhere but on an open spot, wholly outside the ring.
 12. With `--round`, the aim and the strength have one decimal, and are the same on the card as in the
     account. Rules 3 to 5 hold for those very figures.
+13. Of knocks at one instant, the pair that closes fastest goes first, then the leftmost, then the lowest,
+    wherever the marbles stand.
+14. The replay never pauses twice at one instant.
 
 ## Other rules
 - A marble that stops on the chalk is neither in nor out, so it spoils a shot as a target or as a
@@ -48,16 +51,12 @@ None.
 - The shooter may be named in `out` or `stay`, but some other marble has to be a target. A target
   other than the shooter can't start outside the ring. A protected marble can, and must be knocked in.
 - The ground goes on past the chalk, so a marble that has left the ring can still knock or be knocked.
-- Knocks at the same instant, as in a row of touching marbles, are played one pair at a time, and each is
-  listed. The pair that closes fastest goes first, and in a dead heat the leftmost, and then the lowest.
-  The same two marbles can knock again in that instant if a third has hit one of them.
 - Whatever the bounce, marbles that close at 1 mm/s or more part at 1 mm/s or more, and in a gentler knock
   they lose no energy. A graze under 0.000001 mm deep isn't a knock.
 - In the account, the marble that "hits" is the one that was moving faster toward the other, and the
   speed is how fast they were closing.
 - The account calls a marble untouched only if it was in no knock, even one that left it where it was.
-- The replay loops, pauses at the first ten moments that have knocks, and ends when every marble has
-  stopped or rolled out of the picture.
+- The replay loops, and ends when every marble has stopped or rolled out of the picture.
 - In a crowd, a name or a knock's number that has no room is left out of the picture. The account is
   always complete.
 - A marble that's named for a common color is drawn in it, and no other marble is handed that color.

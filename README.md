@@ -39,6 +39,21 @@ so the verdict, the knocks and the tries are those of the figures that you hand 
 - `--aim` and `--speed` go to the nearer tenth, and a half goes up. 360.0° is 0.0°, and the least strength
   is 0.1 m/s. A shot that only just works can miss once it's rounded, and the card then says so.
 
+## Knocks at one instant
+
+In a touching row, or when a marble reaches two others together, several knocks come at one instant. They're
+played one pair at a time, and each is listed. The pair that closes fastest goes first. In a dead heat it's
+the leftmost pair, and then the lowest, going by the point halfway between its two centers. The same two
+marbles can knock again in that instant if a third has hit one of them.
+
+- Two knocks are at **one instant** if, when the first comes, the other pair is closing and has no more than
+  0.0000001 mm left to go. So marbles that touch by the layout's figures are touching, whatever their
+  decimals. Across any wider gap the knock comes later, even if the account's times look the same.
+- Knocks at one instant are a **dead heat** if they close within 0.00001 mm/s of the fastest. Those within
+  0.0000001 mm of the leftmost count as just as far left.
+
+The replay pauses for 0.6 s at each of the first ten instants that have knocks, however many each has.
+
 ## Jams
 
 A shot jams if the same two marbles knock more than 100 times in it, whichever hits the other. That
@@ -138,9 +153,10 @@ the layout's file, sending the shooter off at the aim and the strength that are 
   the shooter is moving. A marble changes course only at a recorded knock, and goes on from just where it
   had got to, with the layout's friction. The verdict judges the end of that path.
 - *Knocks.* In every shot that's tried, knocks are recorded in time order. Every pair of marbles is watched,
-  and each knock is the earliest contact that was found. Unless the shot jams, it goes on until no more are
-  found. It isn't proved that every contact is found, so it isn't proved that marbles never pass through
-  each other, or that no knock is repeated. Both are checked for the card's shot, as below.
+  and no contact that was found is left overdue. Each knock is such a contact, played on time, or early with
+  at most 0.0000001 mm left to go. Unless the shot jams, it goes on until no more are found. It isn't proved
+  that every contact is found, so it isn't proved that marbles never pass through each other, or that no
+  knock is repeated. Both are checked for the card's shot, as below.
 - *Jams.* Every shot ends, by jamming or by rolling to rest. It jams just when two marbles have knocked 101
   times, and no knock follows that one. No sample or try that jams is counted as working. A card's shot
   never jams, so no two marbles knock more than 100 times in it.
@@ -183,8 +199,8 @@ If the check fails, the program stops and saves no card.
   knocks so far if they jam. The distance to a segment, which it shares with the solver, is tested by
   itself.
 - That a shot plays the same in any order of the layout's lines.
-- Which of several knocks at one instant is first. That's known to go wrong at times, as in a touching row,
-  and can change the verdict. See REVIEWS.md.
+- Which knocks share an instant, which of them is first, and that the replay pauses once for them. Rows are
+  compared with a simple model, and rows, dead heats and huddles are tried all over the ground.
 - How ties between steady shots are broken, and which miss is the nearest.
 - Links, pipes and devices at CARD, and the messages and exit codes for a jam, a spot, a `speed` line
   or a file that's refused.

@@ -77,3 +77,12 @@ proof fn renewing_two_is_enough(
 
   claim are_complete(layout, rolls, forecasts)
 }
+
+proof fn is_due_at(layout: Layout, rolls: [Roll], forecast: Forecast, time: F64) {
+  require meeting(layout, rolls, forecast.first, forecast.second) == forecast.time
+  require forecast.time >= time
+
+  claim if forecast.pair(layout, rolls).meets_at(time, forecast.time) {
+    may_knock(layout, rolls, forecast.first, forecast.second, time)
+  }
+}

@@ -3,10 +3,11 @@ part forecast_proofs, jam_proofs
 
 import vectors { vec2 }
 import ./contact { first_contact }
+import ./instant { Pair, hair, speed_hair }
 import ./layout { Layout, shooter }
 import ./motion { Roll, Vector }
 import ./run { Knock, Run, has_jam, knocks_between }
-import ./schedule { is_due, meeting, none_meet_before }
+import ./schedule { is_due, may_knock, meeting, none_meet_before }
 
 // Two marbles part this fast or faster, in millimeters a second, if they have the energy. Without
 // it, one that friction presses against another, or one in a tight cluster, would knock infinitely
@@ -17,6 +18,11 @@ pub const least_parting_speed = 1.0
 type Forecast { time: F64, first: Size, second: Size }
 
 fn Forecast.involves(self, marble: Size) -> Bool { @first == marble or @second == marble }
+
+fn Forecast.pair(self, layout: Layout, rolls: [Roll]) -> Pair {
+  reach = layout.marbles[@first].radius + layout.marbles[@second].radius
+  Pair { first: rolls[@first], second: rolls[@second], reach }
+}
 
 // True if each marble begins where the layout puts it, and only the shooter is moving.
 pub spec fn is_set_up(layout: Layout, velocity: Vector, rolls: [Roll]) -> Bool {
@@ -61,7 +67,7 @@ pub fn play(layout: Layout, velocity: Vector) -> Run {
 
   var run = Run(rolls), forecasts = List<Forecast>()
   add_forecasts(edit forecasts, layout, run, shooter, shooter)
-  while next_to_play(forecasts, run.last_rolls) is some(next) {
+  while next_to_play(layout, run.last_rolls, forecasts, run.now()) is some(next) {
     decreases 100 * rolls.size * rolls.size + 1 - run.knocks.size
     invariant not run.is_jammed
     invariant every forecast in forecasts { forecast.time >= run.now() }
@@ -93,31 +99,51 @@ pub fn play(layout: Layout, velocity: Vector) -> Run {
   run
 }
 
-// Returns the earliest forecast. Which of several at one instant goes first changes the outcome, so
-// that's settled by the marbles themselves, and never by their order in the layout.
-fn next_to_play(forecasts: [Forecast], rolls: [Roll]) -> Forecast? {
-  proved require every forecast in forecasts { not forecast.time.is_nan() }
+// Returns the contact that goes first at the next instant, which is `now` until that has none left.
+// All the knocks of an instant get the very same time.
+fn next_to_play(layout: Layout, rolls: [Roll], forecasts: [Forecast], now: F64) -> Forecast? {
+  proved require are_current(layout, rolls, forecasts)
+  proved require every forecast in forecasts { forecast.time >= now }
 
   claim (result is none) == forecasts.is_empty()
   claim if result is some(next) {
-    any forecast in forecasts { identical(forecast, next) }
+    next.first != next.second and may_knock(layout, rolls, next.first, next.second, next.time)
   }
 
   claim if result is some(next) {
-    every forecast in forecasts { forecast.time >= next.time }
+    next.time >= now and every forecast in forecasts { forecast.time >= next.time }
   }
 
   earliest = try forecasts.min_by(forecast => forecast.time)
-  forecasts.filter(other => other.time <= earliest.time).min_by(tied => tied.precedence(rolls))
+  goes_on = forecasts.any(each => each.pair(layout, rolls).meets_at(now, each.time))
+  time = if goes_on { now } else { earliest.time }
+
+  // Which goes first changes the outcome, so that's settled by the marbles themselves, and never by
+  // their order in the layout. It's the pair that closes fastest, as it would be if each had the
+  // same small gap to cross, and then the one that's furthest left, and then the lowest.
+  var due = forecasts.filter(each => each.pair(layout, rolls).meets_at(time, each.time))
+  prove every each in due { may_knock(layout, rolls, each.first, each.second, time) } by {
+    is_due_at(layout, rolls, each, time)
+  }
+
+  keep_least(edit due, speed_hair, each => -each.pair(layout, rolls).closing_speed(time))
+  keep_least(edit due, hair, each => each.pair(layout, rolls).middle(time).x)
+  lowest = try due.min_by(each => each.pair(layout, rolls).middle(time).y)
+  Forecast { ..lowest, time }
 }
 
-// The pair that closes fastest goes first, as it would if each had a hair's gap to cross. If that's
-// a tie too, it's the pair that's furthest left, and then lowest.
-fn Forecast.precedence(self, rolls: [Roll]) -> (F64, F64, F64) {
-  (first, second) = (rolls[@first], rolls[@second])
-  (from, to) = (first.position_at(@time), second.position_at(@time))
-  parting = second.velocity_at(@time) - first.velocity_at(@time)
-  (parting.dot((to - from).normalize_or_zero()), from.x + to.x, from.y + to.y)
+// Keeps the forecasts whose key is within `slack` of the least.
+fn keep_least(edit forecasts: List<Forecast>, slack: F64, key: fn(Forecast) -> F64) {
+  proved require slack >= 0.0
+
+  claim forecasts.is_empty() == (old forecasts).is_empty()
+  claim every kept in forecasts {
+    any each in old forecasts { identical(each, kept) }
+  }
+
+  least = forecasts.min_by(each => key(each)) else return
+  lowest = key(least)
+  forecasts.retain(each => not (key(each) - lowest > slack))
 }
 
 // Adds the next contact of `marble` with each other marble but `skipped`.

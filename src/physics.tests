@@ -244,3 +244,16 @@ test "a huddle's first instant is the same wherever the huddle is put" (seed: u3
     expect first_pairs(play(moved, velocity)) == first_pairs(play(layout, velocity))
   }
 }
+
+test "a marble that's a millionth of a millimeter nearer is hit first, and it's no dead heat" {
+  layout = ring_with("marble left -8 0\nmarble right 8 -0.000001\nout left")
+  run = play(layout, vec2(0.0, each(600.0, 10_000.0)))
+  expect pairs(run)[..2] == [(0, 2), (0, 1)] and run.knocks[0].time < run.knocks[1].time
+}
+
+test "of two marbles that are reached at once, the one that's hit more squarely goes first" {
+  // Both touch taw when it gets to the center.
+  layout = ring_with("marble left -12.8 9.6\nmarble right 9.6 12.8\nout left")
+  run = play(layout, vec2(0.0, each(600.0, 1500.0, 10_000.0)))
+  expect pairs(run)[..2] == [(0, 2), (0, 1)] and run.knocks[0].time == run.knocks[1].time
+}

@@ -25,6 +25,7 @@ const top_pace = 330.0
 pub type Timeline { pub readonly slowdown: F64, pauses: List<F64>, end_time: F64 }
 
 pub fn Timeline.new(run: Run, view: View, tracks: [Track]) -> Timeline {
+  // The knocks of one instant have the very same time.
   var pauses = run.knocks.map(knock => knock.time)
   pauses.dedup()
   pauses.truncate(most_pauses)

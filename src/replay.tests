@@ -80,15 +80,21 @@ test "a touching row gets one pause, and the knock after it gets another" {
   expect pauses.map(time => time.to_fixed(3)) == ["0.139", "0.195"]
 }
 
-// In these layouts, knocks that are under a nanosecond apart are at one instant by the figures.
 test "each of the first ten instants gets just one pause" (seed: u32) {
   var rng = random.new(seed)
   rack = (huddle(edit rng, [7.95, 12.5], 0.0), heading(rng.float() * 360.0) * 1500.0)
-  for (layout, velocity) in [shot_at_a_row(edit rng), dead_heat(edit rng), rack] {
+
+  // Knocks that are less than `moment` apart are at one instant by the layout's figures. In a
+  // huddle two can be a nanosecond apart by chance, but no marble crosses a hair in a picosecond.
+  for ((layout, velocity), moment) in [
+    (shot_at_a_row(edit rng), 1e-9),
+    (dead_heat(edit rng), 1e-9),
+    (rack, 1e-12),
+  ] {
     run = play(layout, velocity)
     var instants = List<F64>()
     for knock in run.knocks {
-      if instants.all(instant => knock.time - instant > 1e-9) { instants.push(knock.time) }
+      if instants.all(instant => knock.time - instant > moment) { instants.push(knock.time) }
     }
 
     expect pauses_of(layout, run) == instants.first_items(10)

@@ -75,8 +75,8 @@ pub fn squeeze(edit rng: random.Rng) -> Layout {
   ])
 }
 
-// Returns a shot straight at a row of touching marbles. The row lies anywhere on the ground, and the
-// layout lists it from near to far.
+// Returns a shot straight at a row of touching marbles. The row lies anywhere on the ground, and
+// the layout lists it from near to far.
 pub fn shot_at_a_row(edit rng: random.Rng) -> (Layout, Vector) {
   course = Course(edit rng)
   sizes = [[160, 160], [159, 159], [rng.between(100, 250), rng.between(100, 250)]][rng.below(3)]
@@ -103,7 +103,8 @@ pub fn dead_heat(edit rng: random.Rng) -> (Layout, Vector) {
 }
 
 // A line across the ground. Places on it are worked out in whole hundredths of a millimeter, so
-// they're exact until they're read as floats, like a layout's figures. `step` is five of those long.
+// they're exact until they're read as floats, like a layout's figures. `step` is five of those
+// long.
 type Course { origin: (Int, Int), step: (Int, Int) }
 
 fn Course.new(edit rng: random.Rng) -> Course {

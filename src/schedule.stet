@@ -13,10 +13,20 @@ pub spec fn meeting(layout: Layout, rolls: [Roll], marble: Int, other: Int) -> F
   first_contact(rolls[marble], rolls[other], reach, rolls[marble].start_time)
 }
 
-// True if the knock comes just when the solver says that its two marbles meet.
+// True if the knock comes just when the solver says that its two marbles meet, or sooner by no more
+// than the last ten-millionth of a millimeter between them.
 pub spec fn is_due(layout: Layout, rolls: [Roll], knock: Knock) -> Bool {
-  meeting(layout, rolls, knock.striker, knock.struck) == knock.time
-    or meeting(layout, rolls, knock.struck, knock.striker) == knock.time
+  may_knock(layout, rolls, knock.striker, knock.struck, knock.time)
+    or may_knock(layout, rolls, knock.struck, knock.striker, knock.time)
+}
+
+pub spec fn may_knock(layout: Layout, rolls: [Roll], marble: Int, other: Int, time: F64) -> Bool {
+  if not (0 <= marble < rolls.size and 0 <= other < rolls.size) { return false }
+  if rolls.size != layout.marbles.size { return false }
+  contact = meeting(layout, rolls, marble, other) else return false
+  reach = layout.marbles[marble].radius + layout.marbles[other].radius
+  apart = (rolls[other].position_at(time) - rolls[marble].position_at(time)).length()
+  contact == time or (contact > time and apart <= reach + 1e-7)
 }
 
 // True if no two marbles on these rolls meet before `until`, or ever if that's none. Each pair is
