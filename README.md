@@ -157,6 +157,9 @@ the layout's file, sending the shooter off at the aim and the strength that are 
   at most 0.0000001 mm left to go. Unless the shot jams, it goes on until no more are found. It isn't proved
   that every contact is found, so it isn't proved that marbles never pass through each other, or that no
   knock is repeated. Both are checked for the card's shot, as below.
+- *Turns.* In every shot that's tried, no knock is played while another contact at its instant closes faster
+  by more than 0.00001 mm/s. Telling which contacts share an instant, working out how fast they close, and
+  who wins a dead heat are only tested.
 - *Jams.* Every shot ends, by jamming or by rolling to rest. It jams just when two marbles have knocked 101
   times, and no knock follows that one. No sample or try that jams is counted as working. A card's shot
   never jams, so no two marbles knock more than 100 times in it.
@@ -199,7 +202,7 @@ If the check fails, the program stops and saves no card.
   knocks so far if they jam. The distance to a segment, which it shares with the solver, is tested by
   itself.
 - That a shot plays the same in any order of the layout's lines.
-- Which knocks share an instant, which of them is first, and that the replay pauses once for them. Rows are
+- Which knocks share an instant, who wins a dead heat, and that the replay pauses once an instant. Rows are
   compared with a simple model, and rows, dead heats and huddles are tried all over the ground.
 - How ties between steady shots are broken, and which miss is the nearest.
 - Links, pipes and devices at CARD, and the messages and exit codes for a jam, a spot, a `speed` line

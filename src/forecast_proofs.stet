@@ -5,7 +5,8 @@ part of physics
 spec fn are_current(layout: Layout, rolls: [Roll], forecasts: [Forecast]) -> Bool {
   every forecast in forecasts {
     forecast.first != forecast.second
-      and meeting(layout, rolls, forecast.first, forecast.second) == forecast.time
+      and meeting(layout, rolls, forecast.first, forecast.second) is some(time)
+      and identical(time, forecast.time)
   }
 }
 
@@ -84,5 +85,30 @@ proof fn is_due_at(layout: Layout, rolls: [Roll], forecast: Forecast, time: F64)
 
   claim if forecast.pair(layout, rolls).meets_at(time, forecast.time) {
     may_knock(layout, rolls, forecast.first, forecast.second, time)
+  }
+}
+
+spec fn is_fastest(layout: Layout, rolls: [Roll], forecasts: [Forecast], next: Forecast) -> Bool {
+  require are_current(layout, rolls, forecasts),
+    may_knock(layout, rolls, next.first, next.second, next.time)
+
+  speed = next.pair(layout, rolls).closing_speed(next.time)
+  every each in forecasts {
+    not outruns(each.pair(layout, rolls), each.time, next.time, speed)
+  }
+}
+
+proof fn nothing_is_faster(layout: Layout, rolls: [Roll], forecasts: [Forecast], next: Forecast) {
+  require are_current(layout, rolls, forecasts), are_complete(layout, rolls, forecasts)
+  require may_knock(layout, rolls, next.first, next.second, next.time)
+  require is_fastest(layout, rolls, forecasts, next)
+
+  claim none_close_faster(layout, rolls, next.first, next.second, next.time)
+
+  spec speed = next.pair(layout, rolls).closing_speed(next.time)
+  prove every each in forecasts {
+    if rolls[each.first].start_time >= rolls[each.second].start_time {
+      can_wait(layout, rolls, each.first, each.second, next.time, speed)
+    }
   }
 }

@@ -7,7 +7,9 @@ import ./instant { Pair, hair, speed_hair }
 import ./layout { Layout, shooter }
 import ./motion { Roll, Vector }
 import ./run { Knock, Run, has_jam, knocks_between }
-import ./schedule { is_due, may_knock, meeting, none_meet_before }
+import ./schedule {
+  can_wait, is_due, is_in_turn, may_knock, meeting, none_close_faster, outruns, none_meet_before,
+}
 
 // Two marbles part this fast or faster, in millimeters a second, if they have the energy. Without
 // it, one that friction presses against another, or one in a tight cluster, would knock infinitely
@@ -59,6 +61,9 @@ pub fn play(layout: Layout, velocity: Vector) -> Run {
     none_meet_before(layout, result.rolls_before(i), knock.time)
   }
 
+  // Of the contacts at one instant, the pair that closes fastest goes first.
+  claim every i, knock in result.knocks { is_in_turn(layout, result.rolls_before(i), knock) }
+
   claim result.is_jammed or none_meet_before(layout, result.last_rolls, none)
 
   var rolls =
@@ -78,6 +83,7 @@ pub fn play(layout: Layout, velocity: Vector) -> Run {
     invariant every i, knock in run.knocks { knock.follows(run.rolls_before(i)) }
     invariant every knock in run.knocks { keeps_friction(layout, knock) }
     invariant every i, knock in run.knocks { is_due(layout, run.rolls_before(i), knock) }
+    invariant every i, knock in run.knocks { is_in_turn(layout, run.rolls_before(i), knock) }
     invariant every i, knock in run.knocks {
       none_meet_before(layout, run.rolls_before(i), knock.time)
     }
@@ -86,6 +92,7 @@ pub fn play(layout: Layout, velocity: Vector) -> Run {
     spec old_rolls = run.last_rolls
     spec old_forecasts = forecasts
     proof nothing_is_sooner(layout, old_rolls, old_forecasts, next.time)
+    proof nothing_is_faster(layout, old_rolls, old_forecasts, next)
     run.record(collide(layout, run.last_rolls, next))
     if run.is_jammed { return run }
 
@@ -114,6 +121,8 @@ fn next_to_play(layout: Layout, rolls: [Roll], forecasts: [Forecast], now: F64) 
     next.time >= now and every forecast in forecasts { forecast.time >= next.time }
   }
 
+  claim if result is some(next) { is_fastest(layout, rolls, forecasts, next) }
+
   earliest = try forecasts.min_by(forecast => forecast.time)
   goes_on = forecasts.any(each => each.pair(layout, rolls).meets_at(now, each.time))
   time = if goes_on { now } else { earliest.time }
@@ -126,14 +135,14 @@ fn next_to_play(layout: Layout, rolls: [Roll], forecasts: [Forecast], now: F64) 
     is_due_at(layout, rolls, each, time)
   }
 
-  keep_least(edit due, speed_hair, each => -each.pair(layout, rolls).closing_speed(time))
-  keep_least(edit due, hair, each => each.pair(layout, rolls).middle(time).x)
+  keep_greatest(edit due, speed_hair, each => each.pair(layout, rolls).closing_speed(time))
+  keep_greatest(edit due, hair, each => -each.pair(layout, rolls).middle(time).x)
   lowest = try due.min_by(each => each.pair(layout, rolls).middle(time).y)
   Forecast { ..lowest, time }
 }
 
-// Keeps the forecasts whose key is within `slack` of the least.
-fn keep_least(edit forecasts: List<Forecast>, slack: F64, key: fn(Forecast) -> F64) {
+// Keeps the forecasts whose key is within `slack` of the greatest.
+fn keep_greatest(edit forecasts: List<Forecast>, slack: F64, key: fn(Forecast) -> F64) {
   proved require slack >= 0.0
 
   claim forecasts.is_empty() == (old forecasts).is_empty()
@@ -141,9 +150,21 @@ fn keep_least(edit forecasts: List<Forecast>, slack: F64, key: fn(Forecast) -> F
     any each in old forecasts { identical(each, kept) }
   }
 
-  least = forecasts.min_by(each => key(each)) else return
-  lowest = key(least)
-  forecasts.retain(each => not (key(each) - lowest > slack))
+  claim every kept in forecasts {
+    every each in old forecasts { not (key(kept) + slack < key(each)) }
+  }
+
+  best = forecasts.max_by(each => key(each)) else return
+  greatest = key(best)
+  prove every each in forecasts { key(each).is_nan() or key(each) <= greatest }
+  prove not (greatest + slack < greatest)
+  forecasts.retain(each => not (key(each) + slack < greatest))
+  prove every kept in forecasts {
+    every each in old forecasts { not (key(kept) + slack < key(each)) }
+  } by {
+    prove not (key(kept) + slack < greatest)
+    prove key(each).is_nan() or key(each) <= greatest
+  }
 }
 
 // Adds the next contact of `marble` with each other marble but `skipped`.

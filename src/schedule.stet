@@ -1,6 +1,7 @@
 // What it means for a run to play every contact that the solver finds, and no others. These are
 // for claims, and speak only of rolls, however the simulation keeps track of what's to come.
 import ./contact { first_contact }
+import ./instant { Pair }
 import ./layout { Layout }
 import ./motion { Roll }
 import ./run { Knock }
@@ -27,6 +28,54 @@ pub spec fn may_knock(layout: Layout, rolls: [Roll], marble: Int, other: Int, ti
   reach = layout.marbles[marble].radius + layout.marbles[other].radius
   apart = (rolls[other].position_at(time) - rolls[marble].position_at(time)).length()
   contact == time or (contact > time and apart <= reach + 1e-7)
+}
+
+// True if no pair that meets at the knock's instant closes faster, by more than makes a dead heat.
+pub spec fn is_in_turn(layout: Layout, rolls: [Roll], knock: Knock) -> Bool {
+  none_close_faster(layout, rolls, knock.striker, knock.struck, knock.time)
+    or none_close_faster(layout, rolls, knock.struck, knock.striker, knock.time)
+}
+
+pub spec fn none_close_faster(
+  layout: Layout,
+  rolls: [Roll],
+  marble: Int,
+  other: Int,
+  time: F64,
+) -> Bool {
+  if not (0 <= marble < rolls.size and 0 <= other < rolls.size) { return false }
+  if rolls.size != layout.marbles.size { return false }
+  speed = pair_of(layout, rolls, marble, other).closing_speed(time)
+  every a in 0..rolls.size {
+    every b in 0..rolls.size {
+      a == b
+        or (rolls[a].speed == 0.0 and rolls[b].speed == 0.0)
+        or can_wait(layout, rolls, a, b, time, speed)
+        or can_wait(layout, rolls, b, a, time, speed)
+    }
+  }
+}
+
+pub spec fn can_wait(layout: Layout, rolls: [Roll], a: Int, b: Int, time: F64, speed: F64) -> Bool {
+  require 0 <= a < rolls.size, 0 <= b < rolls.size, rolls.size == layout.marbles.size
+
+  rolls[a].start_time >= rolls[b].start_time
+    and not (meeting(layout, rolls, a, b) is some(contact)
+      and outruns(pair_of(layout, rolls, a, b), contact, time, speed))
+}
+
+pub spec fn outruns(pair: Pair, contact: F64, time: F64, speed: F64) -> Bool {
+  pair.meets_at(time, contact) and speed + 1e-5 < pair.closing_speed(time)
+}
+
+spec fn pair_of(layout: Layout, rolls: [Roll], a: Int, b: Int) -> Pair {
+  require 0 <= a < rolls.size, 0 <= b < rolls.size, rolls.size == layout.marbles.size
+
+  Pair {
+    first: rolls[a],
+    second: rolls[b],
+    reach: layout.marbles[a].radius + layout.marbles[b].radius,
+  }
 }
 
 // True if no two marbles on these rolls meet before `until`, or ever if that's none. Each pair is
