@@ -742,3 +742,47 @@ test "a row of 15.9 mm marbles touches, and passes the knock on in turn" with sc
       """
   })
 }
+
+test "a line that lacks its name is refused, and no card is saved" with scenarios {
+  with_tool(() => {
+    (layout, line) = each(
+      ("ring 400\nshooter 0 -220 19\nmarble red 0 60\nout red\n", 2),
+      ("ring 400\nshooter taw 0 -220 19\nmarble red 0 60\nmarble 30 60 25\nout red\n", 4),
+    )
+    write_file("layout", layout)
+    expect run_command("layout card.svg") == refusal(
+      "layout:{line}: the name is missing, or else a marble named by a number needs its size"
+    )
+    expect read_file("card.svg") is none
+  })
+}
+
+test "a marble may be named by a number if it has its size" with scenarios {
+  with_tool(() => {
+    write_file(
+      "layout",
+      """
+        ring 400
+        shooter 1 0 -220 19
+        marble 2 0 60 16
+        marble 3rd 80 0
+        out 2
+        stay 3rd
+        """,
+    )
+    result = run_command("layout card.svg --aim 0 --speed 1.5")
+    expect result.exit_code == 0
+    expect result.stdout == """
+      The shot was given, not searched for.
+      Successful shot.
+      Aim 0.00°: straight at 2.
+      Strength 1.500 m/s: enough to roll 1.91 m on its own.
+      Works in 63 of 63 tries (aim off by up to 0.5°, speed by up to 10%).
+      1. 0.181 s: 1 hits 2 at 1.393 m/s
+      1 ends 10 mm inside the line
+      2 ends 2185 mm outside the line
+      3rd stays inside, untouched
+
+      """
+  })
+}
