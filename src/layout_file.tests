@@ -149,3 +149,34 @@ fn mistake_in(text: Str) -> Mistake? {
   _ = parse(text) catch mistake { return mistake }
   none
 }
+
+const numbers: List<Text> = ["30", "45.5", "+59", "2.5e1", "050", "40."]
+
+test "a shooter or a marble with its name left out is never read as another" (seed: u32) {
+  var rng = random.new(seed)
+  (x, y) = (rng.between(-200, 200), rng.float() * 200.0 + 100.0)
+  for first in numbers + ["{x}", "{F64(x) / 10.0}"] {
+    for rest in ["{y}", "{y} {numbers[rng.below(numbers.size)]}", "{y}\t19  # by the wall"] {
+      _ = parse(smallest + "marble named {first} {rest}")
+      expect mistake_in(smallest + "marble {first} {rest}")?.line == 5
+      expect mistake_in(smallest.replace("taw 0 -220", "{first} {rest}"))?.line == 2
+    }
+  }
+
+  for rest in ["edge", "edge 19"] {
+    expect mistake_in(smallest.replace("taw 0 -220", rest))?.line == 2
+  }
+}
+
+test "a number is a name if the line has its size or is on the edge, and a word always is" {
+  for name in numbers {
+    expect parse(smallest + "marble {name} 0 60 16").marbles[2].name == name
+    for rest in ["0 -220 19", "edge", "edge 19"] {
+      expect parse(smallest.replace("taw 0 -220", "{name} {rest}")).marbles[shooter].name == name
+    }
+  }
+
+  for name in ["3rd", "1-2", "-", "e1", "nan", "inf"] {
+    expect parse(smallest + "marble {name} 0 60").marbles[2].name == name
+  }
+}
