@@ -98,6 +98,10 @@ Lengths are in millimeters from the ring's center, with x to the right and y up.
 | `speed SLOWEST FASTEST` | The strengths to try, in m/s | 0.2 2.5 | 0.01 to 10 |
 | `wobble DEGREES PERCENT` | How far the aim and the strength may be misjudged | 0.5 10 | up to 45 and 50 |
 
+A marble that's named by a number needs its size, as in `marble 2 0 60 16`. A `shooter` or `marble` line with
+just three words after its keyword, all of them numbers, may have lost its name, so it's refused with exit
+code 2. `shooter 1 edge` is fine.
+
 Marbles roll straight on level ground, slow at a steady rate and weigh according to their volume. Spin
 and hopping aren't modeled, and the misjudged tries never misplace a marble, so try a card on real ground
 before you hand it out. A marble that stops on the chalk is neither in nor out.

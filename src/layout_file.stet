@@ -53,6 +53,12 @@ fn Line.misused(self) -> Mistake { Mistake { message: "expected: {@keyword.usage
 fn Line.marble(self) -> Marble {
   [name, x, y, ..] = @words else fail @misused()
   if @words.size > 4 { fail @misused() }
+  if @words.size == 3 and @words.all(word => word.to_float() is not none) {
+    fail Mistake {
+      message: "the name is missing, or else a marble named by a number needs its size",
+    }
+  }
+
   marble = Marble { name, start: vec2(Quantity.position.parse(x), Quantity.position.parse(y)) }
   size = @words.get(3) else return marble
   Marble { ..marble, radius: Quantity.size.parse(size) / 2.0 }
