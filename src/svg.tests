@@ -32,3 +32,9 @@ test "a color belongs to the marble that's named for it, and no other" (seed: u3
     expect colors[i] == glass.color and colors.count(color => color == glass.color) == 1
   }
 }
+
+test "grey is gray, and gold and silver aren't handed a color" {
+  layout = ring_with("marble grey 0 0\nmarble gold 30 0\nmarble silver 60 0\nout grey")
+  expect color_of(layout, 1) == Glass.gray.color
+  expect color_of(layout, 2) != Glass.blue.color and color_of(layout, 3) != Glass.green.color
+}
