@@ -38,3 +38,29 @@ test "grey is gray, and gold and silver aren't handed a color" {
   expect color_of(layout, 1) == Glass.gray.color
   expect color_of(layout, 2) != Glass.blue.color and color_of(layout, 3) != Glass.green.color
 }
+
+// The names as README.md lists them, and the colors that any other marble is handed, in turn.
+const color_names = "red blue green yellow violet orange teal pink lime brown purple gray grey black white gold silver"
+const handed_out = "#f0544a #4f9cf5 #52c56f #f5d442 #b083f0 #f79a3e #3cc9c0 #f58fc2 #b5dd4c #b98558"
+
+fn colors_of(names: [Text]) -> List<Text> {
+  lines = List.filled_by(names.size, i => "marble {names[i]} {17 * i - 190} 0\n")
+  layout = ring_with("{lines.join("")}out {names[0]}")
+  List.filled_by(names.size, i => "{color_of(layout, i + 1)}")
+}
+
+test "each listed name has one color, wherever it comes, and only gray and grey share" (seed: u32) {
+  var rng = random.new(seed)
+  var names = color_names.words().map(word => "{word}") + ["plain", "golden", "greyish"]
+  rng.shuffle(edit names)
+  colors = colors_of(names.map(name => if rng.chance(0.5) { name.upper_ascii() } else { name }))
+  for i, name in names {
+    if not color_names.words().has(name) { continue }
+    expect colors[i] == colors_of([name])[0]
+    expect colors.count(color => color == colors[i]) == if name is "gray" | "grey" { 2 } else { 1 }
+  }
+}
+
+test "other names are handed the ten bright colors in turn" {
+  expect colors_of(List.filled_by(20, i => "m{i}")).join(" ") == "{handed_out} {handed_out}"
+}
