@@ -59,7 +59,6 @@ None.
 - The replay loops, and ends when every marble has stopped or rolled out of the picture.
 - In a crowd, a name or a knock's number that has no room is left out of the picture. The account is
   always complete.
-- A marble that's named for a common color is drawn in it, and no other marble is handed that color.
 - A comment in a layout begins at a `#` that starts a line or stands alone.
 - What's at CARD is looked at before the search, and again just before the card is saved. The layout
   itself is never replaced. Only ordinary files are read to see if they're cards, and not pipes or devices.

@@ -102,6 +102,10 @@ A marble that's named by a number needs its size, as in `marble 2 0 60 16`. A `s
 just three words after its keyword, all of them numbers, may have lost its name, so it's refused with exit
 code 2. `shooter 1 edge` is fine.
 
+These names have their own color, in capitals too: red, blue, green, yellow, violet, orange, teal, pink, lime,
+brown, purple, gray or grey, black, white, gold and silver. A marble with any other name is handed a color
+that none of the layout's names asks for.
+
 Marbles roll straight on level ground, slow at a steady rate and weigh according to their volume. Spin
 and hopping aren't modeled, and the misjudged tries never misplace a marble, so try a card on real ground
 before you hand it out. A marble that stops on the chalk is neither in nor out.

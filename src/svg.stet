@@ -37,6 +37,8 @@ table Glass | color: Str {
   gray      | "#a3a9b0"
   black     | "#15171a"
   white     | "#f4f1e8"
+  gold      | "#d4a017"
+  silver    | "#c9d2dc"
 }
 
 // The first of the colors above are the ones that are bright enough to hand out.
@@ -59,4 +61,7 @@ pub fn color_of(layout: Layout, marble: Size) -> Str {
   if spare.is_empty() { sand } else { spare[(marble - 1) % spare.size].color }
 }
 
-fn named_glass(marble: Marble) -> Glass? { Glass.from_name(marble.name.lower_ascii()) }
+fn named_glass(marble: Marble) -> Glass? {
+  name = marble.name.lower_ascii()
+  if name == "grey" { :gray } else { Glass.from_name(name) }
+}
