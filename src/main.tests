@@ -786,3 +786,30 @@ test "a marble may be named by a number if it has its size" with scenarios {
       """
   })
 }
+
+test "a marble that leaves by the bottom is told like any other" with scenarios {
+  with_tool(() => {
+    write_file(
+      "layout",
+      """
+        ring 400
+        shooter taw 150 180
+        marble grey 150 0
+        out grey
+        """,
+    )
+    result = run_command("layout card.svg --aim 180 --speed 1.5")
+    expect result.exit_code == 0
+    expect result.stdout == """
+      The shot was given, not searched for.
+      Successful shot.
+      Aim 180.00°: straight at grey.
+      Strength 1.500 m/s: enough to roll 1.91 m on its own.
+      Works in 63 of 63 tries (aim off by up to 0.5°, speed by up to 10%).
+      1. 0.112 s: taw hits grey at 1.434 m/s
+      taw ends 42 mm inside the line
+      grey ends 1376 mm outside the line
+
+      """
+  })
+}
