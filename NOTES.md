@@ -57,6 +57,8 @@ None.
   speed is how fast they were closing.
 - The account calls a marble untouched only if it was in no knock, even one that left it where it was.
 - The replay loops, and ends when every marble has stopped or rolled out of the picture.
+- No trail or arrow is drawn on the legend. A trail that heads there ends in an arrow just above it, though
+  the marble rolls on behind the words. The outline of a marble that stops partly on the legend is cut short.
 - In a crowd, a name or a knock's number that has no room is left out of the picture. The account is
   always complete.
 - A comment in a layout begins at a `#` that starts a line or stands alone.

@@ -216,6 +216,7 @@ If the check fails, the program stops and saves no card.
 - Links, pipes and devices at CARD, and the messages and exit codes for a jam, a spot, a `speed` line
   or a file that's refused.
 - Reading layouts, the rest of the account's wording, and the drawing.
+- That trails keep off the legend, and that no label covers an arrow.
 - That the replay shows the simulated positions, and that each row of the card matches its printed line
   and lights up as its two marbles touch.
 - That the printed spot, aim and strength give the same shot when they're typed back in, with round

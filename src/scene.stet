@@ -17,6 +17,10 @@ const chalk = "#f2efe6"
 const badge_radius = 9.0
 const name_size = 13.0
 const legend_height = 34.0
+const legend_top = side - legend_height
+
+// An arrow's tip is this far from the picture's edge, or from the legend.
+const arrow_inset = 8.0
 
 const definitions: Html = embed "definitions.svg"
 
@@ -100,7 +104,12 @@ fn stretch_mark(path: Str, width: F64) -> Html {
 fn Scene.trail(self, marble: Size) -> Html {
   track = @tracks[marble]
   if not track.moves() { return "" }
-  points = track.corners().map(corner => pair(@view.pixel(corner))).join(" ")
+  shown = Track {
+    ..track,
+    end_time: min(track.end_time, @time_at_legend(marble) else track.end_time),
+  }
+
+  points = shown.corners().map(corner => pair(@view.pixel(corner))).join(" ")
   """
     <g fill="none" stroke="{color_of(@attempt.layout, marble)}" stroke-width="2" stroke-linejoin="round">
     <polyline points="{points}" stroke-width="1.2" stroke-dasharray="2 5" opacity="0.55"/>
@@ -111,17 +120,40 @@ fn Scene.trail(self, marble: Size) -> Html {
     """
 }
 
+// For trails, the picture ends above the legend. No knock is that low, so only a last roll gets
+// there.
+fn Scene.time_at_legend(self, marble: Size) -> F64? {
+  @view.time_down_to(@tracks[marble].last_roll(), legend_top - arrow_inset)
+}
+
+// Returns where the marble's arrow points to, if it rolls out of the picture.
+fn Scene.arrow_tip(self, marble: Size) -> Vector? {
+  roll = @tracks[marble].last_roll()
+  exits = [@view.exit_time(roll, -arrow_inset), @time_at_legend(marble)]
+  @view.pixel(roll.position_at(try exits.filter_map(time => time).min()))
+}
+
 // An arrow where the marble rolls out of the picture, or an outline where it stops.
 fn Scene.trail_end(self, marble: Size) -> Html {
   roll = @tracks[marble].last_roll()
-  if @view.exit_time(roll, -8.0) is some(time) {
-    tip = pair(@view.pixel(roll.position_at(time)))
+  if @arrow_tip(marble) is some(tip) {
     angle = rounded(roll.heading.x.atan2(roll.heading.y).to_degrees())
-    return "<path d='M-6,10 0,0 6,10' transform='translate({tip}) rotate({angle})'/>"
+    return "<path d='M-6,10 0,0 6,10' transform='translate({pair(tip)}) rotate({angle})'/>"
   }
 
-  rest = pair(@view.pixel(roll.resting_place()))
-  "<circle r='{@radius(marble)}' transform='translate({rest})' stroke-width='1.2' stroke-dasharray='3 2'/>"
+  outline(@view.pixel(roll.resting_place()), @radius(marble))
+}
+
+// A dashed circle, less any part that would be on the legend. Its center is above that.
+fn outline(center: Vector, radius: F64) -> Html {
+  room = legend_top - 2.0 - center.y
+  if radius <= room {
+    return "<circle r='{radius}' transform='translate({pair(center)})' stroke-width='1.2' stroke-dasharray='3 2'/>"
+  }
+
+  across = (radius * radius - room * room).sqrt()
+  arc = "M{pair(vec2(-across, room))} A{radius},{radius} 0 1 1 {pair(vec2(across, room))}"
+  "<path d='{arc}' transform='translate({pair(center)})' stroke-width='1.2' stroke-dasharray='3 2'/>"
 }
 
 // Returns the chalk mark that shows what's asked of a marble, around the origin.
@@ -165,7 +197,8 @@ fn Scene.marble(self, marble: Size) -> Html {
     """
 }
 
-// Returns a board that knows where the marbles start and stop, and where their trails run.
+// Returns a board that knows where the marbles start and stop, and where their trails and arrows
+// are.
 fn Scene.board(self) -> Board {
   var board = Board()
   board.reserve(vec2(side / 2.0, side), vec2(side / 2.0, legend_height))
@@ -175,6 +208,10 @@ fn Scene.board(self) -> Board {
     board.reserve(corners[0], reach + 4.0)
     board.reserve(corners[corners.size - 1], reach)
     for i in 1..corners.size { board.add_line(corners[i - 1], corners[i]) }
+    if @arrow_tip(marble) is some(tip) {
+      forward = track.last_roll().heading
+      board.reserve(tip - vec2(forward.x, -forward.y) * 5.0, vec2(9.0, 9.0))
+    }
   }
 
   // An edge shooter sits on its stretch's line and beside the chalk, and either would hide its

@@ -55,6 +55,12 @@ pub fn View.exit_time(self, roll: Roll, beyond: F64) -> F64? {
   roll.time_to_cover(distance)
 }
 
+// Returns when the roll's center comes down to `y` pixels from the picture's top, if it ever does.
+pub fn View.time_down_to(self, roll: Roll, y: F64) -> F64? {
+  if roll.heading.y >= 0.0 { return none }
+  roll.time_to_cover((@pixel(roll.from).y - y) / @scale / roll.heading.y)
+}
+
 // A marble's rolls, until it stops or is out of sight at `end_time`.
 pub data Track { rolls: List<Roll>, end_time: F64 } where not rolls.is_empty()
 
