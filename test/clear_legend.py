@@ -87,9 +87,13 @@ for (ring, size, y), aim in itertools.product(starts, range(0, 360, 4)):
     layout = f"ring {ring}\nshooter taw 0 {y} {size}\nmarble far 0 {ring / 2 - 10} 5\nout far\n"
     assert check(layout, "--aim", str(aim), "--speed", "10") >= 1
 
-# A marble stops ever nearer the legend, and then on it, and then beyond it.
-for size, speed in itertools.product([16, 60], range(440, 640, 4)):
-    check(f"ring 400\nshooter taw 0 0 {size}\nmarble far 0 100\nout far\n", "--aim", "170", "--speed", str(speed / 1000))
+# A marble stops ever nearer the legend, and then on it, and then beyond it. The picture grows to take
+# in one that stops near the ring, so it may also be sent to the far corner.
+cut_outlines = 0
+for size, aim, speed in itertools.product([16, 60], [170, 135], range(440, 680, 4)):
+    check(f"ring 400\nshooter taw 0 0 {size}\nmarble far 0 100\nout far\n", "--aim", str(aim), "--speed", str(speed / 1000))
+    cut_outlines += " 0 1 1 " in pathlib.Path("card.svg").read_text()
+assert cut_outlines > 0
 
 # A crowd at the bottom has more labels than there's room for.
 crowd = "".join(f"marble marble{i} {18 * (i % 5) - 36} {18 * (i // 5) - 190}\n" for i in range(15))
