@@ -48,7 +48,8 @@ marbles can knock again in that instant if a third has hit one of them.
 
 - Two knocks are at **one instant** if, when the first comes, the other pair is closing and has no more than
   0.0000001 mm left to go. So marbles that touch by the layout's figures are touching, whatever their
-  decimals. Across any wider gap the knock comes later, even if the account's times look the same.
+  decimals. With little bounce, a hard shot can also press loose marbles that close. Across any wider gap the
+  knock comes later, even if the account's times look the same.
 - Knocks at one instant are a **dead heat** if they close within 0.00001 mm/s of the fastest. Those within
   0.0000001 mm of the leftmost count as just as far left.
 

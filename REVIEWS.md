@@ -1,5 +1,8 @@
 # Reviews
 
+The three bugs below are fixed, and a line that lacks its name is now refused. The owner has settled the
+other questions, with no change.
+
 ## 2027-01-07, at 4c166c5
 
 ### Bugs
