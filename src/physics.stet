@@ -102,6 +102,7 @@ pub fn play(layout: Layout, velocity: Vector) -> Run {
     proof renewing_two_is_enough(layout, old_rolls, old_forecasts, run.last_rolls, forecasts, next)
   }
 
+  // No forecast is left, so no two marbles will meet again.
   proof nothing_is_sooner(layout, run.last_rolls, forecasts, none)
   run
 }
