@@ -166,9 +166,9 @@ the layout's file, sending the shooter off at the aim and the strength that are 
   at most 0.0000001 mm left to go. Unless the shot jams, it goes on until no more are found. It isn't proved
   that every contact is found, so it isn't proved that marbles never pass through each other, or that no
   knock is repeated. Both are checked for the card's shot, as below.
-- *Turns.* In every shot that's tried, no knock is played while another contact at its instant closes faster
-  by more than 0.00001 mm/s. Telling which contacts share an instant, working out how fast they close, and
-  who wins a dead heat are only tested.
+- *Turns.* In every shot that's tried, no knock is played while another contact that was found at its
+  instant closes faster by more than 0.00001 mm/s. Telling which contacts share an instant, working out how
+  fast they close, and who wins a dead heat are only tested.
 - *Jams.* Every shot ends, by jamming or by rolling to rest. It jams just when two marbles have knocked 101
   times, and no knock follows that one. No sample or try that jams is counted as working. A card's shot
   never jams, so no two marbles knock more than 100 times in it.
