@@ -1,30 +1,20 @@
 // Plays a shot out, going straight from each knock to the next, until it comes to rest or jams.
-part forecast_proofs, jam_proofs
+part jam_proofs
 
 import vectors { vec2 }
-import ./contact { first_contact }
-import ./instant { Pair, hair, speed_hair }
+import ./forecast {
+  Forecast, add_forecasts, are_complete, are_current, nothing_is_sooner, renewing_two_is_enough,
+}
 import ./layout { Layout, shooter }
 import ./motion { Roll, Vector }
 import ./run { Knock, Run, has_jam, knocks_between }
-import ./schedule {
-  can_wait, is_due, is_in_turn, may_knock, meeting, none_close_faster, outruns, none_meet_before,
-}
+import ./schedule { is_due, is_in_turn, none_meet_before }
+import ./turn { Turn, next_turn, nothing_is_faster }
 
 // Two marbles part this fast or faster, in millimeters a second, if they have the energy. Without
 // it, one that friction presses against another, or one in a tight cluster, would knock infinitely
 // often in a finite time.
 pub const least_parting_speed = 1.0
-
-// Two marbles will touch at this time, unless either is knocked first.
-type Forecast { time: F64, first: Size, second: Size }
-
-fn Forecast.involves(self, marble: Size) -> Bool { @first == marble or @second == marble }
-
-fn Forecast.pair(self, layout: Layout, rolls: [Roll]) -> Pair {
-  reach = layout.marbles[@first].radius + layout.marbles[@second].radius
-  Pair { first: rolls[@first], second: rolls[@second], reach }
-}
 
 // True if each marble begins where the layout puts it, and only the shooter is moving.
 pub spec fn is_set_up(layout: Layout, velocity: Vector, rolls: [Roll]) -> Bool {
@@ -72,7 +62,7 @@ pub fn play(layout: Layout, velocity: Vector) -> Run {
 
   var run = Run(rolls), forecasts = List<Forecast>()
   add_forecasts(edit forecasts, layout, run, shooter, shooter)
-  while next_to_play(layout, run.last_rolls, forecasts, run.now()) is some(next) {
+  while next_turn(layout, run.last_rolls, forecasts, run.now()) is some(next) {
     decreases 100 * rolls.size * rolls.size + 1 - run.knocks.size
     invariant not run.is_jammed
     invariant every forecast in forecasts { forecast.time >= run.now() }
@@ -99,7 +89,9 @@ pub fn play(layout: Layout, velocity: Vector) -> Run {
     forecasts.retain(other => not other.involves(next.first) and not other.involves(next.second))
     add_forecasts(edit forecasts, layout, run, next.first, next.first)
     add_forecasts(edit forecasts, layout, run, next.second, next.first)
-    proof renewing_two_is_enough(layout, old_rolls, old_forecasts, run.last_rolls, forecasts, next)
+    proof renewing_two_is_enough(
+      layout, old_rolls, old_forecasts, run.last_rolls, forecasts, next.first, next.second,
+    )
   }
 
   // No forecast is left, so no two marbles will meet again.
@@ -107,111 +99,14 @@ pub fn play(layout: Layout, velocity: Vector) -> Run {
   run
 }
 
-// Returns the contact that goes first at the next instant, which is `now` until that has none left.
-// All the knocks of an instant get the very same time.
-fn next_to_play(layout: Layout, rolls: [Roll], forecasts: [Forecast], now: F64) -> Forecast? {
-  proved require are_current(layout, rolls, forecasts)
-  proved require every forecast in forecasts { forecast.time >= now }
-
-  claim (result is none) == forecasts.is_empty()
-  claim if result is some(next) {
-    next.first != next.second and may_knock(layout, rolls, next.first, next.second, next.time)
-  }
-
-  claim if result is some(next) {
-    next.time >= now and every forecast in forecasts { forecast.time >= next.time }
-  }
-
-  claim if result is some(next) { is_fastest(layout, rolls, forecasts, next) }
-
-  earliest = try forecasts.min_by(forecast => forecast.time)
-  goes_on = forecasts.any(each => each.pair(layout, rolls).meets_at(now, each.time))
-  time = if goes_on { now } else { earliest.time }
-
-  // Which goes first changes the outcome, so that's settled by the marbles themselves, and never by
-  // their order in the layout. It's the pair that closes fastest, as it would be if each had the
-  // same small gap to cross, and then the one that's furthest left, and then the lowest.
-  var due = forecasts.filter(each => each.pair(layout, rolls).meets_at(time, each.time))
-  prove every each in due { may_knock(layout, rolls, each.first, each.second, time) } by {
-    is_due_at(layout, rolls, each, time)
-  }
-
-  keep_greatest(edit due, speed_hair, each => each.pair(layout, rolls).closing_speed(time))
-  keep_greatest(edit due, hair, each => -each.pair(layout, rolls).middle(time).x)
-  lowest = try due.min_by(each => each.pair(layout, rolls).middle(time).y)
-  Forecast { ..lowest, time }
-}
-
-// Keeps the forecasts whose key is within `slack` of the greatest.
-fn keep_greatest(edit forecasts: List<Forecast>, slack: F64, key: fn(Forecast) -> F64) {
-  proved require slack >= 0.0
-
-  claim forecasts.is_empty() == (old forecasts).is_empty()
-  claim every kept in forecasts {
-    any each in old forecasts { identical(each, kept) }
-  }
-
-  claim every kept in forecasts {
-    every each in old forecasts { not (key(kept) + slack < key(each)) }
-  }
-
-  best = forecasts.max_by(each => key(each)) else return
-  greatest = key(best)
-  prove every each in forecasts { key(each).is_nan() or key(each) <= greatest }
-  prove not (greatest + slack < greatest)
-  forecasts.retain(each => not (key(each) + slack < greatest))
-  prove every kept in forecasts {
-    every each in old forecasts { not (key(kept) + slack < key(each)) }
-  } by {
-    prove not (key(kept) + slack < greatest)
-    prove key(each).is_nan() or key(each) <= greatest
-  }
-}
-
-// Adds the next contact of `marble` with each other marble but `skipped`.
-fn add_forecasts(
-  edit forecasts: List<Forecast>,
-  layout: Layout,
-  run: Run,
-  marble: Size,
-  skipped: Size,
-) {
-  proved require marble < run.last_rolls.size and run.last_rolls.size == layout.marbles.size
-  proved require identical(run.last_rolls[marble].start_time, run.now())
-
-  claim every forecast in old forecasts { has_pair(forecasts, forecast.first, forecast.second) }
-
-  claim if are_current(layout, run.last_rolls, old forecasts) {
-    are_current(layout, run.last_rolls, forecasts)
-  }
-
-  claim if every forecast in old forecasts { forecast.time >= run.now() } {
-    every forecast in forecasts { forecast.time >= run.now() }
-  }
-
-  claim every other in 0..run.last_rolls.size {
-    other == marble
-      or other == skipped
-      or foresees(layout, run.last_rolls, forecasts, marble, other)
-  }
-
-  for other, roll in run.last_rolls {
-    if other == marble or other == skipped { continue }
-    reach = layout.marbles[marble].radius + layout.marbles[other].radius
-    if first_contact(run.last_rolls[marble], roll, reach, run.now()) is some(time) {
-      forecasts.push(Forecast { time, first: marble, second: other })
-    }
-  }
-}
-
 // The marbles push each other apart, and keep their total momentum.
-fn collide(layout: Layout, rolls: [Roll], forecast: Forecast) -> Knock {
-  claim identical(result.time, forecast.time)
-  claim result.involves(forecast.first) and result.involves(forecast.second)
-  claim if forecast.first != forecast.second { result.follows(rolls) }
+fn collide(layout: Layout, rolls: [Roll], turn: Turn) -> Knock {
+  claim identical(result.time, turn.time)
+  claim result.involves(turn.first) and result.involves(turn.second)
+  claim if turn.first != turn.second { result.follows(rolls) }
   claim keeps_friction(layout, result)
 
-  Forecast { time, first, second } = forecast
+  Turn { time, first, second } = turn
   line = rolls[second].position_at(time) - rolls[first].position_at(time)
   drift = rolls[first].velocity_at(time) + rolls[second].velocity_at(time)
   (striker, struck) = if drift.dot(line) >= 0.0 { (first, second) } else { (second, first) }

@@ -1,10 +1,10 @@
 // What it means for a run to play every contact that the solver finds, and no others. These are
 // for claims, and speak only of rolls, however the simulation keeps track of what's to come.
 import ./contact { first_contact }
-import ./instant { Pair }
 import ./layout { Layout }
 import ./motion { Roll }
 import ./run { Knock }
+import ./turn { Pair }
 
 // Returns when the solver says that `marble` meets `other`, looking from the start of its roll.
 pub spec fn meeting(layout: Layout, rolls: [Roll], marble: Int, other: Int) -> F64? {
@@ -68,7 +68,7 @@ pub spec fn outruns(pair: Pair, contact: F64, time: F64, speed: F64) -> Bool {
   pair.meets_at(time, contact) and speed + 1e-5 < pair.closing_speed(time)
 }
 
-spec fn pair_of(layout: Layout, rolls: [Roll], a: Int, b: Int) -> Pair {
+pub spec fn pair_of(layout: Layout, rolls: [Roll], a: Int, b: Int) -> Pair {
   require 0 <= a < rolls.size, 0 <= b < rolls.size, rolls.size == layout.marbles.size
 
   Pair {
