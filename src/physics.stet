@@ -35,7 +35,8 @@ pub fn play(layout: Layout, velocity: Vector) -> Run {
 
   claim every knock in result.knocks { keeps_friction(layout, knock) }
 
-  // Each knock is the very next contact of any two marbles, and only a jam leaves any unplayed.
+  // Each knock is a contact that the solver found, played on time or a hair early to share an
+  // instant, and no other contact is overdue by then.
   claim every i, knock in result.knocks { is_due(layout, result.rolls_before(i), knock) }
   claim every i, knock in result.knocks {
     none_meet_before(layout, result.rolls_before(i), knock.time)
@@ -44,6 +45,7 @@ pub fn play(layout: Layout, velocity: Vector) -> Run {
   // Of the contacts at one instant, the pair that closes fastest goes first.
   claim every i, knock in result.knocks { is_in_turn(layout, result.rolls_before(i), knock) }
 
+  // Only a jam leaves a contact unplayed.
   claim result.is_jammed or none_meet_before(layout, result.last_rolls, none)
 
   var rolls =

@@ -1,5 +1,8 @@
-// What it means for a run to play every contact that the solver finds, and no others. These are
-// for claims, and speak only of rolls, however the simulation keeps track of what's to come.
+// What it means for a run to play every contact that the solver finds, each in its turn, and no
+// others. These are for claims, and speak only of rolls, however the simulation keeps track of
+// what's to come. They spell out their own tolerances, so that a slip in turn.stet's is caught.
+//
+// The solver may round differently when two marbles are swapped, so each rule takes either order.
 import ./contact { first_contact }
 import ./layout { Layout }
 import ./motion { Roll }
@@ -14,13 +17,14 @@ pub spec fn meeting(layout: Layout, rolls: [Roll], marble: Int, other: Int) -> F
   first_contact(rolls[marble], rolls[other], reach, rolls[marble].start_time)
 }
 
-// True if the knock comes just when the solver says that its two marbles meet, or sooner by no more
-// than the last ten-millionth of a millimeter between them.
+// True if the knock's two marbles may knock at its time.
 pub spec fn is_due(layout: Layout, rolls: [Roll], knock: Knock) -> Bool {
   may_knock(layout, rolls, knock.striker, knock.struck, knock.time)
     or may_knock(layout, rolls, knock.struck, knock.striker, knock.time)
 }
 
+// True if `time` is just when the solver says that the two marbles meet, or is sooner by no more
+// than the last ten-millionth of a millimeter between them.
 pub spec fn may_knock(layout: Layout, rolls: [Roll], marble: Int, other: Int, time: F64) -> Bool {
   if not (0 <= marble < rolls.size and 0 <= other < rolls.size) { return false }
   if rolls.size != layout.marbles.size { return false }
@@ -30,12 +34,14 @@ pub spec fn may_knock(layout: Layout, rolls: [Roll], marble: Int, other: Int, ti
   contact == time or (contact > time and apart <= reach + 1e-7)
 }
 
-// True if no pair that meets at the knock's instant closes faster, by more than makes a dead heat.
+// True if the knock's two marbles are the fastest pair at its instant, or in a dead heat with it.
 pub spec fn is_in_turn(layout: Layout, rolls: [Roll], knock: Knock) -> Bool {
   none_close_faster(layout, rolls, knock.striker, knock.struck, knock.time)
     or none_close_faster(layout, rolls, knock.struck, knock.striker, knock.time)
 }
 
+// True if every pair can wait while `marble` and `other` knock at `time`. Two marbles that are both
+// at rest needn't be asked.
 pub spec fn none_close_faster(
   layout: Layout,
   rolls: [Roll],
@@ -56,6 +62,8 @@ pub spec fn none_close_faster(
   }
 }
 
+// True if `a` and `b` never meet, or don't outrun a knock at `time` that closes at `speed`. A pair
+// is followed from the start of its later roll, so this is false if `b`'s began after `a`'s.
 pub spec fn can_wait(layout: Layout, rolls: [Roll], a: Int, b: Int, time: F64, speed: F64) -> Bool {
   require 0 <= a < rolls.size, 0 <= b < rolls.size, rolls.size == layout.marbles.size
 
@@ -64,6 +72,8 @@ pub spec fn can_wait(layout: Layout, rolls: [Roll], a: Int, b: Int, time: F64, s
       and outruns(pair_of(layout, rolls, a, b), contact, time, speed))
 }
 
+// True if the pair's `contact` belongs to the instant at `time`, and it closes faster than `speed`
+// by more than makes a dead heat.
 pub spec fn outruns(pair: Pair, contact: F64, time: F64, speed: F64) -> Bool {
   pair.meets_at(time, contact) and speed + 1e-5 < pair.closing_speed(time)
 }
