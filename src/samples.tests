@@ -5,7 +5,7 @@ import ./edge { Arc, spots_in }
 import ./layout { Layout, Marble }
 import ./layout_file
 import ./motion { Vector }
-import ./run { Knock }
+import ./run { Knock, Run }
 import ./shot { heading }
 
 // Returns a 400 mm ring with the shooter, taw, just below it, and whatever `lines` adds.
@@ -132,6 +132,11 @@ fn Course.shot(self, edit rng: random.Rng, take marbles: List<Marble>) -> (Layou
 pub fn gentle_shot(edit rng: random.Rng) -> Vector {
   degrees = if rng.chance(0.5) { 30.0 * F64(rng.below(12)) } else { rng.float() * 360.0 }
   heading(degrees) * (5.0 + rng.float() * 25.0)
+}
+
+// Returns each knock's striker and struck marble.
+pub fn pairs(run: Run) -> List<(Int, Int)> {
+  run.knocks.map(knock => (knock.striker, knock.struck))
 }
 
 // Returns the most knocks that any two marbles have with each other, counted the slow way.
