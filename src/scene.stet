@@ -5,22 +5,19 @@ import vectors { vec2 }
 import ./attempt { Attempt }
 import ./edge { exact_center }
 import ./labels { Board }
-import ./layout { Goal, Spot, shooter }
+import ./layout { Goal, Marble, Spot, shooter }
 import ./motion { Vector }
 import ./replay { Timeline }
 import ./run { Knock }
 import ./shot { heading }
 import ./svg { color_of, pair, rounded, text_width }
-import ./view { Track, View, side }
+import ./trail { Trail, trail_of }
+import ./view { Track, View, legend_height, side }
 
 const chalk = "#f2efe6"
 const badge_radius = 9.0
 const name_size = 13.0
-const legend_height = 34.0
-const legend_top = side - legend_height
-
-// An arrow's tip is this far from the picture's edge, or from the legend.
-const arrow_inset = 8.0
+const goal_mark_gap = 4.0
 
 const definitions: Html = embed "definitions.svg"
 
@@ -28,14 +25,18 @@ pub type Scene {
   attempt: read Attempt,
   view: View,
   tracks: List<Track>,
+  trails: List<Trail?>,
   pub readonly timeline: Timeline,
 }
 
 pub fn Scene.new(attempt: Attempt) -> Scene {
   view = View(attempt.layout, attempt.run)
   tracks = view.tracks(attempt.layout, attempt.run)
-  timeline = Timeline(attempt.run, view, tracks)
-  Scene { attempt, view, tracks, timeline }
+  trails = List.filled_by(tracks.size, marble => {
+    trail_of(view, tracks[marble], drawn_radius(view, attempt.layout.marbles[marble]))
+  })
+
+  Scene { attempt, view, tracks, trails, timeline: Timeline(attempt.run, view, tracks) }
 }
 
 pub fn Scene.draw(self) -> Html {
@@ -53,9 +54,9 @@ pub fn Scene.draw(self) -> Html {
     """
 }
 
-fn Scene.radius(self, marble: Size) -> F64 {
-  rounded(@attempt.layout.marbles[marble].radius * @view.scale)
-}
+fn drawn_radius(view: View, marble: Marble) -> F64 { rounded(marble.radius * view.scale) }
+
+fn Scene.radius(self, marble: Size) -> F64 { drawn_radius(@view, @attempt.layout.marbles[marble]) }
 
 fn Scene.start(self, marble: Size) -> Vector { @view.pixel(@attempt.layout.marbles[marble].start) }
 
@@ -102,63 +103,13 @@ fn stretch_mark(path: Str, width: F64) -> Html {
 }
 
 fn Scene.trail(self, marble: Size) -> Html {
-  track = @tracks[marble]
-  if not track.moves() { return "" }
-  shown = Track {
-    ..track,
-    end_time: min(track.end_time, @time_at_legend(marble) else track.end_time),
-  }
-
-  points = shown.corners().map(corner => pair(@view.pixel(corner))).join(" ")
-  """
-    <g fill="none" stroke="{color_of(@attempt.layout, marble)}" stroke-width="2" stroke-linejoin="round">
-    <polyline points="{points}" stroke-width="1.2" stroke-dasharray="2 5" opacity="0.55"/>
-    <polyline points="{points}">{@timeline.tracing(@view, track)}</polyline>
-    {@trail_end(marble)}
-    </g>
-
-    """
-}
-
-// For trails, the picture ends above the legend. No knock is that low, so only a last roll gets
-// there.
-fn Scene.time_at_legend(self, marble: Size) -> F64? {
-  @view.time_down_to(@tracks[marble].last_roll(), legend_top - arrow_inset)
-}
-
-// Returns where the marble's arrow points to, if it rolls out of the picture.
-fn Scene.arrow_tip(self, marble: Size) -> Vector? {
-  roll = @tracks[marble].last_roll()
-  exits = [@view.exit_time(roll, -arrow_inset), @time_at_legend(marble)]
-  @view.pixel(roll.position_at(try exits.filter_map(time => time).min()))
-}
-
-// An arrow where the marble rolls out of the picture, or an outline where it stops.
-fn Scene.trail_end(self, marble: Size) -> Html {
-  roll = @tracks[marble].last_roll()
-  if @arrow_tip(marble) is some(tip) {
-    angle = rounded(roll.heading.x.atan2(roll.heading.y).to_degrees())
-    return "<path d='M-6,10 0,0 6,10' transform='translate({pair(tip)}) rotate({angle})'/>"
-  }
-
-  outline(@view.pixel(roll.resting_place()), @radius(marble))
-}
-
-// A dashed circle, less any part that would be on the legend. Its center is above that.
-fn outline(center: Vector, radius: F64) -> Html {
-  room = legend_top - 2.0 - center.y
-  if radius <= room {
-    return "<circle r='{radius}' transform='translate({pair(center)})' stroke-width='1.2' stroke-dasharray='3 2'/>"
-  }
-
-  across = (radius * radius - room * room).sqrt()
-  arc = "M{pair(vec2(-across, room))} A{radius},{radius} 0 1 1 {pair(vec2(across, room))}"
-  "<path d='{arc}' transform='translate({pair(center)})' stroke-width='1.2' stroke-dasharray='3 2'/>"
+  trail = @trails[marble] else return ""
+  trail.draw(color_of(@attempt.layout, marble), @timeline.tracing(@view, @tracks[marble]))
 }
 
 // Returns the chalk mark that shows what's asked of a marble, around the origin.
 fn goal_mark(goal: Goal, radius: F64) -> Html {
-  reach = rounded(radius + 4.0)
+  reach = rounded(radius + goal_mark_gap)
   match goal {
     :leave => {
       ticks = List
@@ -197,34 +148,36 @@ fn Scene.marble(self, marble: Size) -> Html {
     """
 }
 
-// Returns a board that knows where the marbles start and stop, and where their trails and arrows
-// are.
+// Returns a board that knows all that a label should keep off.
 fn Scene.board(self) -> Board {
   var board = Board()
-  board.reserve(vec2(side / 2.0, side), vec2(side / 2.0, legend_height))
-  for marble, track in @tracks {
-    corners = track.corners().map(corner => @view.pixel(corner))
-    reach = vec2(@radius(marble), @radius(marble))
-    board.reserve(corners[0], reach + 4.0)
-    board.reserve(corners[corners.size - 1], reach)
-    for i in 1..corners.size { board.add_line(corners[i - 1], corners[i]) }
-    if @arrow_tip(marble) is some(tip) {
-      forward = track.last_roll().heading
-      board.reserve(tip - vec2(forward.x, -forward.y) * 5.0, vec2(9.0, 9.0))
-    }
-  }
-
-  // An edge shooter sits on its stretch's line and beside the chalk, and either would hide its
-  // name.
-  if @attempt.shot.spot is some(spot) {
-    outward = heading(F64(spot))
-    along = heading(F64(spot) + 90.0) * (@attempt.layout.ring_radius / 4.0)
-    for place in [exact_center(@attempt.layout, spot), outward * @attempt.layout.ring_radius] {
-      board.add_line(@view.pixel(place - along), @view.pixel(place + along))
-    }
-  }
-
+  reserve_legend(edit board)
+  for marble in 0..@tracks.size { @reserve_marble(edit board, marble) }
+  if @attempt.shot.spot is some(spot) { @add_edge_lines(edit board, spot) }
   board
+}
+
+fn reserve_legend(edit board: Board) {
+  board.reserve(vec2(side / 2.0, side), vec2(side / 2.0, legend_height))
+}
+
+// This goes by the marble's whole track, and not its trail, since it rolls on behind the legend.
+fn Scene.reserve_marble(self, edit board: Board, marble: Size) {
+  corners = @tracks[marble].corners().map(corner => @view.pixel(corner))
+  reach = vec2(@radius(marble), @radius(marble))
+  board.reserve(corners[0], reach + goal_mark_gap)
+  board.reserve(corners[corners.size - 1], reach)
+  for i in 1..corners.size { board.add_line(corners[i - 1], corners[i]) }
+  if @trails[marble] is some(trail) { trail.reserve_arrow(edit board) }
+}
+
+// An edge shooter sits on its stretch's line and beside the chalk, and either would hide its name.
+fn Scene.add_edge_lines(self, edit board: Board, spot: Spot) {
+  outward = heading(F64(spot))
+  along = heading(F64(spot) + 90.0) * (@attempt.layout.ring_radius / 4.0)
+  for place in [exact_center(@attempt.layout, spot), outward * @attempt.layout.ring_radius] {
+    board.add_line(@view.pixel(place - along), @view.pixel(place + along))
+  }
 }
 
 // In a crowd some labels don't fit, so the names of marbles with goals get the first choice.

@@ -5,9 +5,17 @@ import ./layout { Layout, shooter }
 import ./motion { Roll, Vector }
 import ./run { Run }
 
-// The picture's side, and the border in which nothing starts or is knocked, in pixels.
+// The picture's measurements, in pixels. The legend lies along its bottom.
 pub const side = 700.0
-const margin = 58.0
+pub const legend_height = 34.0
+pub const legend_top = side - legend_height
+
+// A trail's arrow has its tip this far from the picture's edge, or from the legend.
+pub const arrow_inset = 8.0
+
+// The border in which nothing starts or is knocked. It takes in the legend and the arrows' tips, so
+// only a marble's last roll can get to either.
+const margin = legend_height + arrow_inset + 16.0
 
 // `scale` is in pixels to the millimeter.
 pub data View { center: Vector, scale: F64 }
@@ -79,6 +87,9 @@ pub fn Track.last_roll(self) -> Roll { @rolls[@rolls.size - 1] }
 pub fn Track.moves(self) -> Bool { @end_time > 0.0 }
 
 // Returns the start, the place of each knock, and the end.
-pub fn Track.corners(self) -> List<Vector> {
-  @rolls.map(roll => roll.from) + [@last_roll().position_at(@end_time)]
+pub fn Track.corners(self) -> List<Vector> { @corners_until(@end_time) }
+
+// The same, but the last roll is followed only until `time`.
+pub fn Track.corners_until(self, time: F64) -> List<Vector> {
+  @rolls.map(roll => roll.from) + [@last_roll().position_at(time)]
 }

@@ -12,6 +12,9 @@ test "the ring, every start and every knock are in the picture" (seed: u32) {
   for track in view.tracks(layout, run) { places.extend(track.rolls.map(roll => roll.from)) }
   for place in places {
     expect 50.0 < view.pixel(place).x < 650.0 and 50.0 < view.pixel(place).y < 650.0
+
+    // Trails are cut only on their last rolls, which relies on this.
+    expect view.pixel(place).y < legend_top - arrow_inset
   }
 }
 
