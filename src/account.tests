@@ -1,5 +1,5 @@
 import ./layout_file
-import ./samples { edge_ring_with, ring_with }
+import ./shared_layouts { edge_ring_with, ring_with }
 import ./shot { Shot }
 
 test "a success is told from the aim to where each marble ends" {

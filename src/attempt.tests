@@ -1,5 +1,5 @@
 import random
-import ./samples { longest_rattle, squeeze, tight_huddle }
+import ./shared_layouts { longest_rattle, squeeze, tight_huddle }
 
 test "no two marbles knock more than 100 times in a shot that's fit for a card" (seed: u32) {
   var rng = random.new(seed)

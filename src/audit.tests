@@ -1,7 +1,7 @@
 import random
 import ./motion { Vector }
 import ./physics { play }
-import ./samples { crowd, gentle_shot, longest_rattle, ring_with, tight_huddle }
+import ./shared_layouts { crowd, gentle_shot, longest_rattle, ring_with, tight_huddle }
 import ./shot { heading }
 
 fn with_knocks(run: Run, knocks: [Knock]) -> Run {

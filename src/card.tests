@@ -1,4 +1,4 @@
-import ./samples { edge_ring_with, ring_with }
+import ./shared_layouts { edge_ring_with, ring_with }
 import ./shot { Shot }
 
 fn row_of_three(speed: Int) -> Text {

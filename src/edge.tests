@@ -1,6 +1,6 @@
 import random
 import ./layout_file
-import ./samples { edge_ring_with, ring_with }
+import ./shared_layouts { edge_ring_with, ring_with }
 
 fn start_on(layout: Layout, spot: Spot) -> Vector { set_down(layout, spot).marbles[shooter].start }
 

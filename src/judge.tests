@@ -1,6 +1,6 @@
 import vectors { vec2 }
 import ./motion { Roll }
-import ./samples { ring_with }
+import ./shared_layouts { ring_with }
 
 fn three_goals() -> Layout {
   ring_with("marble red 0 0\nmarble blue 50 0\nmarble spare -50 0\nout red\nstay blue")

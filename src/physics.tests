@@ -1,6 +1,6 @@
 import random
 import ./layout_file
-import ./samples { crowd, gentle_shot, huddle, pairs, ring_with, tight_huddle }
+import ./shared_layouts { crowd, gentle_shot, huddle, pairs, ring_with, tight_huddle }
 import ./shot { heading }
 
 test "a miss knocks nothing" {

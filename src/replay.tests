@@ -3,7 +3,7 @@ import vectors { vec2 }
 import ./layout { Layout }
 import ./layout_file
 import ./physics { play }
-import ./samples { crowd, dead_heat, huddle, ring_with, shot_at_a_row }
+import ./shared_layouts { crowd, dead_heat, huddle, ring_with, shot_at_a_row }
 import ./shot { heading }
 
 // Works out where a viewer draws the marble, as the SVG standard says to.

@@ -1,4 +1,4 @@
-import ./samples { ring_with }
+import ./shared_layouts { ring_with }
 import ./shot { Shot }
 
 fn drawn(lines: Str) -> Text {

@@ -2,7 +2,7 @@ import random
 import ./edge { Arc, open_spots }
 import ./layout { Speed }
 import ./layout_file
-import ./samples { edge_ring_with, longest_rattle, ring_with, squeeze }
+import ./shared_layouts { edge_ring_with, longest_rattle, ring_with, squeeze }
 
 fn search(layout: Layout, samples: SampleCount) -> Found {
   best_shot(layout, samples) else panic("some sample doesn't jam")

@@ -1,4 +1,4 @@
-import ./samples { ring_with }
+import ./shared_layouts { ring_with }
 
 fn picture(outcomes: [Bool]) -> List<Text> {
   outcomes.chunks(columns).map(row => {

@@ -1,5 +1,5 @@
 import random
-import ./samples { ring_with }
+import ./shared_layouts { ring_with }
 
 test "only the marble that's named red is red" {
   layout = ring_with("marble first 0 0\nmarble Red 50 0\nout Red")

@@ -4,7 +4,7 @@ import ./contact { first_contact }
 import ./layout { shooter }
 import ./physics { play }
 import ./run { Run }
-import ./samples { dead_heat, huddle, pairs, ring_with, shot_at_a_row }
+import ./shared_layouts { dead_heat, huddle, pairs, ring_with, shot_at_a_row }
 import ./shot { heading }
 
 // Returns whether a marble with this velocity meets another at once, which is `gap` to its right.

@@ -1,6 +1,6 @@
 import random
 import ./physics { play }
-import ./samples { crowd, ring_with }
+import ./shared_layouts { crowd, ring_with }
 import ./shot { heading }
 
 test "the ring, every start and every knock are in the picture" (seed: u32) {
