@@ -3,7 +3,7 @@ import vectors { vec2 }
 import ./layout { Layout }
 import ./layout_file
 import ./physics { play }
-import ./shared_layouts { crowd, dead_heat, huddle, ring_with, shot_at_a_row }
+import ./shared_layouts { crowd, dead_heat, huddle, ring_with, row_of_seven, shot_at_a_row }
 import ./shot { heading }
 
 // Works out where a viewer draws the marble, as the SVG standard says to.
@@ -63,19 +63,7 @@ fn pauses_of(layout: Layout, run: Run) -> List<F64> {
 }
 
 test "a touching row gets one pause, and the knock after it gets another" {
-  layout = layout_file.parse("""
-    ring 400
-    shooter taw 0 -220 19
-    marble a 0 0 15.9
-    marble b 0 15.9 15.9
-    marble c 0 31.8 15.9
-    marble d 0 47.7 15.9
-    marble e 0 63.6 15.9
-    marble f 0 79.5 15.9
-    marble g 0 95.4 15.9
-    marble far 4 180
-    out far
-    """)
+  layout = layout_file.parse(row_of_seven)
   pauses = pauses_of(layout, play(layout, vec2(0.0, 1500.0)))
   expect pauses.map(time => time.to_fixed(3)) == ["0.139", "0.195"]
 }

@@ -8,6 +8,21 @@ import ./motion { Vector }
 import ./run { Knock, Run }
 import ./shot { heading }
 
+// Seven marbles that touch by these figures, though not quite as floats, and a target beyond them.
+pub const row_of_seven = """
+  ring 400
+  shooter taw 0 -220 19
+  marble a 0 0 15.9
+  marble b 0 15.9 15.9
+  marble c 0 31.8 15.9
+  marble d 0 47.7 15.9
+  marble e 0 63.6 15.9
+  marble f 0 79.5 15.9
+  marble g 0 95.4 15.9
+  marble far 4 180
+  out far
+  """
+
 // Returns a 400 mm ring with the shooter, taw, just below it, and whatever `lines` adds.
 pub fn ring_with(lines: Str) -> Layout {
   layout_file.parse("ring 400\nshooter taw 0 -220\n{lines}") catch mistake {
