@@ -136,6 +136,39 @@ test "a line that lacks its name is refused, and no card is saved" with scenario
   expect_refusal(layout, "", "layout:{line}: {message}")
 }
 
+test "marbles that overlap by a tenth of a millimeter are refused" with scenarios {
+  layout = "ring 400\nshooter taw 0 -220\nmarble red 0 0\nmarble blue 15.9 0\nout red\n"
+  expect_refusal(layout, "", "layout:4: blue overlaps red")
+}
+
+test "a layout may have comments, come in any order and protect its shooter" with scenarios {
+  layout = """
+    # For the spring meeting.
+    stay taw blue
+    out red  # the hard one
+    title Card #7
+    ring 400
+    friction 0.15
+    wobble 1 5
+    shooter taw 0 -300 19
+    marble blue 0 -230
+    marble red 6 -120
+    """
+  expect_account(layout, "--samples 3000", exit_code: 0, """
+    94 of 3,000 sampled shots worked.
+    Successful shot.
+    Aim 358.87°: 1.4 mm left of blue's center.
+    Strength 1.779 m/s: enough to roll 1.08 m on its own.
+    Works in 63 of 63 tries (aim off by up to 1°, speed by up to 5%).
+    1. 0.030 s: taw hits blue at 1.730 m/s
+    2. 0.076 s: blue hits red at 1.988 m/s
+    taw ends 31 mm inside the line
+    blue ends 60 mm inside the line
+    red ends 884 mm outside the line
+
+    """)
+}
+
 test "a marble may be named by a number if it has its size" with scenarios {
   layout = """
     ring 400
@@ -239,6 +272,8 @@ test "a card that can't be saved ends the run with 3" with scenarios {
   with_layout(one_target, () => {
     result = run_command("layout nowhere/card.svg --samples 10")
     expect result.exit_code == 3 and result.stdout == ""
+    expect result.stderr == "marbles: nowhere/card.svg: no such file or folder\n"
+    expect read_file("nowhere/card.svg") is none
   })
 }
 
@@ -270,6 +305,30 @@ test "in a touching row, the pair that closes fastest knocks first" with scenari
     a ends 20 mm outside the line
     b ends 95 mm outside the line
     c ends 396 mm outside the line
+
+    """)
+}
+
+test "of two marbles that are reached at once, the squarer hit comes first" with scenarios {
+  layout = """
+    ring 400
+    shooter taw 0 -220
+    marble left -12.8 9.6
+    marble right 9.6 12.8
+    out right
+    stay left
+    """
+  expect_account(layout, "--aim 0 --speed 0.9", exit_code: 0, """
+    The shot was given, not searched for.
+    Successful shot.
+    Aim 0.00°: 9.6 mm left of right's center.
+    Strength 0.900 m/s: enough to roll 0.69 m on its own.
+    Works in 40 of 63 tries (aim off by up to 0.5°, speed by up to 10%).
+    1. 0.268 s: taw hits right at 0.594 m/s
+    2. 0.268 s: taw hits left at 0.445 m/s
+    taw ends 191 mm inside the line
+    left ends 24 mm inside the line
+    right ends 78 mm outside the line
 
     """)
 }
@@ -643,8 +702,17 @@ test "--round plays the rounded shot, and not the one that was typed" with scena
 
 test "a shot that works only until it's rounded is a miss" with scenarios {
   expect result_of(one_target, "--aim 0 --speed 0.74").exit_code == 0
-  result = result_of(one_target, "--aim 0 --speed 0.74 --round")
-  expect result.exit_code == 1 and result.stdout.lines()[1] == "This shot fails."
+  expect_account(one_target, "--aim 0 --speed 0.74 --round", exit_code: 1, """
+    The shot was given, not searched for.
+    This shot fails.
+    Aim 0.0°: straight at red.
+    Strength 0.7 m/s: enough to roll 0.42 m on its own.
+    Works in 18 of 63 tries (aim off by up to 0.5°, speed by up to 10%).
+    1. 0.340 s: taw hits red at 0.500 m/s
+    taw ends 177 mm inside the line
+    red ends just inside the line (not as asked)
+
+    """)
 }
 
 test "--round gives a full turn as 0.0, and keeps a whole number's decimal" with scenarios {

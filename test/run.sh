@@ -8,6 +8,43 @@ for layout in "$(dirname "$0")"/../examples/*.txt; do
   grep -q ">Successful shot<" card.svg
 done
 
+# A whole search, from a fixed place and from the edge.
+"$PROGRAM" "$(dirname "$0")/../examples/two-birds.txt" card.svg > account
+diff - account <<END
+42 of 20,000 sampled shots worked.
+Successful shot.
+Aim 13.22°: 16.0 mm right of blue's center.
+Strength 1.530 m/s: enough to roll 1.99 m on its own.
+Works in 18 of 63 tries (aim off by up to 0.5°, speed by up to 10%).
+1. 0.099 s: taw hits blue at 0.601 m/s
+2. 0.162 s: taw hits red at 1.102 m/s
+3. 0.223 s: blue hits green at 0.590 m/s
+taw ends 350 mm outside the line
+blue ends 49 mm inside the line
+red ends 1260 mm outside the line
+green ends 113 mm outside the line
+yellow stays inside, untouched
+violet stays inside, untouched
+END
+
+"$PROGRAM" "$(dirname "$0")/../examples/two-birds-edge.txt" card.svg > account
+diff - account <<END
+263 of 20,000 sampled shots worked.
+Successful shot.
+Spot 239°: set taw down at x -180.4, y -108.4.
+Aim 44.42°: 11.4 mm right of green's center.
+Strength 1.431 m/s: enough to roll 1.74 m on its own.
+Works in 63 of 63 tries (aim off by up to 0.5°, speed by up to 10%).
+1. 0.086 s: taw hits green at 1.049 m/s
+2. 0.215 s: taw hits red at 0.864 m/s
+taw ends 108 mm inside the line
+blue stays inside, untouched
+red ends 726 mm outside the line
+green ends 1107 mm outside the line
+yellow stays inside, untouched
+violet stays inside, untouched
+END
+
 # A small marble that's squeezed between two large ones would rattle thousands of times, so the
 # shot jams. The last example's card stays as it was.
 cat > squeeze <<END
