@@ -1,8 +1,40 @@
-// An attempt, put into words.
+// An attempt, and where its shot came from, put into words.
 import ./attempt { Attempt }
 import ./judge { all_goals_met, final_place, meets_goal }
 import ./layout { shooter }
-import ./run { Knock }
+import ./run { Knock, jam_limit }
+import ./search { Found, SampleCount }
+
+// An account begins with where its shot came from, in a line or two.
+pub fn given_summary() -> List<Text> { ["The shot was given, not searched for."] }
+
+pub fn search_summary(found: Found, samples: SampleCount) -> List<Text> {
+  claim result.size == if found.jams > 0 { 2 } else { 1 }
+  claim result[0]
+    == if found.successes == 0 {
+      "None of {samples.with_commas()} sampled shots worked. This came nearest."
+    } else {
+      "{found.successes.with_commas()} of {samples.with_commas()} sampled shots worked."
+    }
+
+  claim if found.jams > 0 {
+    result[1]
+      == "Jammed: {found.jams.with_commas()} (the same two marbles knocked over {jam_limit} times)."
+  }
+
+  tried = samples.with_commas()
+  worked = if found.successes == 0 {
+    "None of {tried} sampled shots worked. This came nearest."
+  } else {
+    "{found.successes.with_commas()} of {tried} sampled shots worked."
+  }
+
+  if found.jams == 0 { return [worked] }
+  [
+    worked,
+    "Jammed: {found.jams.with_commas()} (the same two marbles knocked over {jam_limit} times).",
+  ]
+}
 
 pub fn verdict(attempt: Attempt) -> Str {
   claim (result == "Successful shot") == all_goals_met(attempt.layout, attempt.run)
@@ -114,7 +146,7 @@ pub fn endings(attempt: Attempt) -> List<Ending> {
   found
 }
 
-// The whole account, for a terminal.
+// All of the account that follows its summary, for a terminal.
 pub fn report(attempt: Attempt) -> List<Text> {
   // After the lines about the shot, line N is knock N. Only the endings follow them.
   spec heading_size = if attempt.shot.spot is none { 4 } else { 5 }

@@ -93,3 +93,13 @@ test "every aim and strength in tenths is printed exactly, with one decimal" {
     expect strength(attempt) == "{shot.speed / 1000}.{shot.speed / 100 % 10} m/s"
   }
 }
+
+test "the count of jams has commas, and isn't given if there are none" {
+  shot = Shot { aim: 0, speed: 1000 }
+  expect search_summary(Found { shot, successes: 1200, jams: 3400 }, 20_000) == [
+    "1,200 of 20,000 sampled shots worked.",
+    "Jammed: 3,400 (the same two marbles knocked over 100 times).",
+  ]
+  expect search_summary(Found { shot, successes: 1, jams: 0 }, 2)
+    == ["1 of 2 sampled shots worked."]
+}

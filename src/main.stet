@@ -13,7 +13,7 @@ import ./layout { Layout, Spot, parse_spot, shooter }
 import ./layout_file { Mistake }
 import ./physics { play }
 import ./run { jam_limit }
-import ./search { Found, SampleCount }
+import ./search { SampleCount }
 import ./shot { Precision, Shot }
 
 // The one way that a file is changed is by saving a card, which first looks at what's there.
@@ -181,7 +181,7 @@ fn pick_shot(options: Options, layout: Layout, spots: [Spot?]) -> (Shot, List<Te
   claim if options.aim is none
       and search.best_shot(layout, options.samples, spots, options.precision()) returns found {
     if found is some(best) {
-      succeeds and result == (best.shot, search_summary(best, options.samples))
+      succeeds and result == (best.shot, account.search_summary(best, options.samples))
     } else {
       fails
     }
@@ -195,7 +195,7 @@ fn pick_shot(options: Options, layout: Layout, spots: [Spot?]) -> (Shot, List<Te
   precision = options.precision()
   if options.aim is some(degrees) and options.speed is some(speed) {
     shot = Shot.nearest(degrees, speed, options.spot?.degrees, precision)
-    return (shot, ["The shot was given, not searched for."])
+    return (shot, account.given_summary())
   }
 
   if search.speed_count(layout, precision) == 0 {
@@ -207,35 +207,7 @@ fn pick_shot(options: Options, layout: Layout, spots: [Spot?]) -> (Shot, List<Te
     message: "every sampled shot jams: the same two marbles knock more than {jam_limit} times",
   }
 
-  (found.shot, search_summary(found, options.samples))
-}
-
-fn search_summary(found: Found, samples: SampleCount) -> List<Text> {
-  claim result.size == if found.jams > 0 { 2 } else { 1 }
-  claim result[0]
-    == if found.successes == 0 {
-      "None of {samples.with_commas()} sampled shots worked. This came nearest."
-    } else {
-      "{found.successes.with_commas()} of {samples.with_commas()} sampled shots worked."
-    }
-
-  claim if found.jams > 0 {
-    result[1]
-      == "Jammed: {found.jams.with_commas()} (the same two marbles knocked over {jam_limit} times)."
-  }
-
-  tried = samples.with_commas()
-  worked = if found.successes == 0 {
-    "None of {tried} sampled shots worked. This came nearest."
-  } else {
-    "{found.successes.with_commas()} of {tried} sampled shots worked."
-  }
-
-  if found.jams == 0 { return [worked] }
-  [
-    worked,
-    "Jammed: {found.jams.with_commas()} (the same two marbles knocked over {jam_limit} times).",
-  ]
+  (found.shot, account.search_summary(found, options.samples))
 }
 
 // Prints each line once and in order, and nothing else.

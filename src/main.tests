@@ -488,16 +488,6 @@ test "samples that jam are counted on a second line, which is on the card too" w
   for line in heading[..2] { expect card is some(saved) and saved.contains(">{line}<") }
 }
 
-test "the count of jams has commas, and isn't given if there are none" {
-  shot = Shot { aim: 0, speed: 1000 }
-  expect search_summary(Found { shot, successes: 1200, jams: 3400 }, 20_000) == [
-    "1,200 of 20,000 sampled shots worked.",
-    "Jammed: 3,400 (the same two marbles knocked over 100 times).",
-  ]
-  expect search_summary(Found { shot, successes: 1, jams: 0 }, 2)
-    == ["1 of 2 sampled shots worked."]
-}
-
 test "a search in which every sample jams is refused, and no card is saved or changed"
     with scenarios {
   layout = """
