@@ -65,20 +65,19 @@ table Exit    | code: u8 {
   lost_output | 3
 }
 
-type Failure { exit: Exit, message: Text }
+// The command fails in two ways. This is bad input, and an `io.Error` that gets as far as main
+// means that the card can't be saved.
+type Refusal { message: Text }
+
+fn bad_input(message: Str) -> Refusal { Refusal { message } }
 
 fn read_layout(file: cli.File) -> Layout {
-  text = io.read_text(file.path()) catch e {
-    fail Failure { exit: :bad_input, message: e.unquoted() }
-  }
-
+  text = io.read_text(file.path()) catch e { fail bad_input(e.unquoted()) }
   layout_file.parse(text) catch mistake {
     place = if mistake.line is some(line) { "{file.text()}:{line}" } else { "{file.text()}" }
-    fail Failure { exit: :bad_input, message: "{place}: {mistake.message}" }
+    fail bad_input("{place}: {mistake.message}")
   }
 }
-
-fn bad_input(message: Str) -> Failure { Failure { exit: :bad_input, message } }
 
 // Returns the spots that the shot may start from.
 fn pick_spots(options: Options, layout: Layout) -> List<Spot?> {
@@ -120,12 +119,8 @@ fn check_spot(layout: Layout, spot: Spot) {
 }
 
 fn check_card_path(options: Options) {
-  is_layout = io.is_same_file(options.layout.path(), options.card.path()) catch e {
-    fail Failure { exit: :lost_output, message: e.unquoted() }
-  }
-
-  if is_layout {
-    fail Failure { exit: :bad_input, message: "the card would overwrite the layout" }
+  if io.is_same_file(options.layout.path(), options.card.path()) {
+    fail bad_input("the card would overwrite the layout")
   }
 
   check_replaceable(options.card)
@@ -154,12 +149,8 @@ fn is_replaceable(path: Path) -> Bool {
 }
 
 fn check_replaceable(file: cli.File) {
-  may_replace = is_replaceable(file.path()) catch e {
-    fail Failure { exit: :lost_output, message: e.unquoted() }
-  }
-
-  if not may_replace {
-    fail Failure { exit: :bad_input, message: "{file.text()}: not a card, so it won't be replaced" }
+  if not is_replaceable(file.path()) {
+    fail bad_input("{file.text()}: not a card, so it won't be replaced")
   }
 }
 
@@ -168,7 +159,7 @@ fn save_card(file: cli.File, svg: Str) {
   claim before io.save(path, _) { last is_replaceable(path) returned true }
 
   check_replaceable(file)
-  io.save(file.path(), svg) catch e { fail Failure { exit: :lost_output, message: e.unquoted() } }
+  io.save(file.path(), svg)
 }
 
 // Returns the shot, and a line or two that say where it came from.
@@ -202,10 +193,9 @@ fn pick_shot(options: Options, layout: Layout, spots: [Spot?]) -> (Shot, List<Te
     fail bad_input("--round needs a whole tenth of a m/s within the layout's speed line")
   }
 
-  found = search.best_shot(layout, options.samples, spots, precision) else fail Failure {
-    exit: :bad_input,
-    message: "every sampled shot jams: the same two marbles knock more than {jam_limit} times",
-  }
+  found = search.best_shot(layout, options.samples, spots, precision) else fail bad_input(
+    "every sampled shot jams: the same two marbles knock more than {jam_limit} times"
+  )
 
   (found.shot, account.search_summary(found, options.samples))
 }
@@ -220,7 +210,7 @@ fn print_account(origin: [Text], lines: [Text]) {
   for line in lines { Console.print(printf.replace_control_chars(line)) }
 }
 
-fn run(options: Options) -> Exit {
+fn make_card(options: Options) -> Exit {
   // The card is of the shot that was picked for the layout that was read, and it passed the audit.
   claim before card.draw(drawn, caption) {
     any read_layout(_) returned given {
@@ -277,10 +267,8 @@ fn run(options: Options) -> Exit {
   check_card_path(options)
   (shot, origin) = pick_shot(options, layout, spots)
   attempt = Attempt(layout, shot, options.precision()) catch jam {
-    fail Failure {
-      exit: :bad_input,
-      message: "this shot jams: {jam.striker} and {jam.struck} knock more than {jam_limit} times",
-    }
+    pair = "{jam.striker} and {jam.struck}"
+    fail bad_input("this shot jams: {pair} knock more than {jam_limit} times")
   }
 
   save_card(options.card, card.draw(attempt, origin))
@@ -288,10 +276,17 @@ fn run(options: Options) -> Exit {
   if attempt.is_success { :success } else { :no_success }
 }
 
+fn complain(exit: Exit, message: Str) -> u8 {
+  io.report(exit.code, "marbles: {system.unquoted_line(message)}")
+}
+
 fn main() -> u8 {
   options = cli.read<Options>("marbles") catch e { return cli.report(e) }
-  exit = run(options) catch failure {
-    return io.report(failure.exit.code, "marbles: {system.unquoted_line(failure.message)}")
+  exit = make_card(options) catch failure {
+    return match failure {
+      Refusal(refusal) => complain(:bad_input, refusal.message)
+      io.Error(e) => complain(:lost_output, e.unquoted())
+    }
   }
 
   exit.code
