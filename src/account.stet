@@ -3,7 +3,8 @@ import ./attempt { Attempt }
 import ./judge { all_goals_met, final_place, meets_goal }
 import ./layout { shooter }
 import ./run { Knock, jam_limit }
-import ./search { Found, SampleCount }
+import ./sampling { SampleCount }
+import ./search { Found }
 
 // An account begins with where its shot came from, in a line or two.
 pub fn given_summary() -> List<Text> { ["The shot was given, not searched for."] }

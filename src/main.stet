@@ -13,7 +13,8 @@ import ./layout { Layout, Spot, parse_spot, shooter }
 import ./layout_file { Mistake }
 import ./physics { play }
 import ./run { jam_limit }
-import ./search { SampleCount }
+import ./sampling { SampleCount, speed_count }
+import ./search
 import ./shot { Precision, Shot }
 
 // The one way that a file is changed is by saving a card, which first looks at what's there.
@@ -189,7 +190,7 @@ fn pick_shot(options: Options, layout: Layout, spots: [Spot?]) -> (Shot, List<Te
     return (shot, account.given_summary())
   }
 
-  if search.speed_count(layout, precision) == 0 {
+  if speed_count(layout, precision) == 0 {
     fail bad_input("--round needs a whole tenth of a m/s within the layout's speed line")
   }
 

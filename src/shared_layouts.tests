@@ -35,6 +35,13 @@ pub fn edge_ring_with(lines: Str, arcs: [Arc] = []) -> Layout {
   Layout { ..ring_with(lines), allowed_spots: spots_in(arcs) }
 }
 
+// The one target spans 0.029 degrees on each side of a bearing that's 0.04 degrees from north.
+// `side` is -1 or 1, for a shooter to the left or the right.
+pub fn between_two_tenths(side: Int) -> Layout {
+  text = "ring 50\nshooter taw {7 * side} -10000 5\nmarble red 0 0 5\nout red\nfriction 0.005"
+  layout_file.parse(text) catch mistake { panic("{mistake.message}") }
+}
+
 // Returns up to 12 crowded marbles of mixed sizes, many of them touching, on any ground.
 pub fn crowd(edit rng: random.Rng) -> Layout {
   var marbles = [Marble { name: "taw", start: vec2(0.0, -150.0) }] + List<Marble>()
