@@ -6,7 +6,7 @@ test "a success is told from the aim to where each marble ends" {
   layout = ring_with(
     "marble red 0 0\nmarble blue 90 0\nmarble spare -90 0\nout red\nstay blue\nwobble 0 9"
   )
-  expect report(Attempt(layout, Shot { aim: 0, speed: 720 })) == [
+  expect report(Attempt(layout, Shot { aim: 0, speed: 720 }, :fine)) == [
     "Successful shot.",
     "Aim 0.00°: straight at red.",
     "Strength 0.720 m/s: enough to roll 0.44 m on its own.",
@@ -19,21 +19,23 @@ test "a success is told from the aim to where each marble ends" {
 }
 
 test "a failure says which marble spoiled it" {
-  lines = report(Attempt(ring_with("marble red 0 0\nout red"), Shot { aim: 0, speed: 707 }))
+  lines = report(Attempt(ring_with("marble red 0 0\nout red"), Shot { aim: 0, speed: 707 }, :fine))
   expect lines[0] == "This shot fails."
   expect lines.last() == "red ends on the line (not as asked)"
 }
 
 test "left and right are the player's" {
   layout = ring_with("marble red 0 0\nout red")
-  expect aim_hint(Attempt(layout, Shot { aim: 100, speed: 900 })) == "3.8 mm right of red's center"
-  expect aim_hint(Attempt(layout, Shot { aim: 35900, speed: 900 })) == "3.8 mm left of red's center"
-  expect aim_hint(Attempt(layout, Shot { aim: 9000, speed: 900 })) == "at no marble in reach"
+  expect aim_hint(Attempt(layout, Shot { aim: 100, speed: 900 }, :fine))
+    == "3.8 mm right of red's center"
+  expect aim_hint(Attempt(layout, Shot { aim: 35900, speed: 900 }, :fine))
+    == "3.8 mm left of red's center"
+  expect aim_hint(Attempt(layout, Shot { aim: 9000, speed: 900 }, :fine)) == "at no marble in reach"
 }
 
 test "a marble that passes a knock on without moving isn't called untouched" {
   layout = ring_with("marble a 0 0\nmarble b 0 16\nmarble c 90 0\nout b\nstay a c\nbounce 1")
-  attempt = Attempt(layout, Shot { aim: 0, speed: 1000 })
+  attempt = Attempt(layout, Shot { aim: 0, speed: 1000 }, :fine)
   expect attempt.run.last_rolls[1].resting_place() == layout.marbles[1].start
   expect endings(attempt).map(ending => ending.text) == [
     "taw ends 176 mm inside the line",
@@ -46,7 +48,7 @@ test "a marble that passes a knock on without moving isn't called untouched" {
 test "a chain is told knock by knock, each with its own marbles, time and speed" {
   // Each knock passes on 95% of the speed, and rolling d mm takes 1177.2 d from the speed's square.
   layout = ring_with("marble far 0 100\nmarble near 0 0\nmarble middle 0 50\nout far")
-  expect report(Attempt(layout, Shot { aim: 0, speed: 1000 }))[4..7] == [
+  expect report(Attempt(layout, Shot { aim: 0, speed: 1000 }, :fine))[4..7] == [
     "1. 0.218 s: taw hits near at 0.872 m/s",
     "2. 0.260 s: near hits middle at 0.804 m/s",
     "3. 0.305 s: middle hits far at 0.737 m/s",
@@ -58,7 +60,7 @@ test "a shot at a triangle is told the same, whichever of its far corners is lis
   (left, right) = ("marble left -8 {y}\n", "marble right 8 {y}\n")
   [one, other] = [left + right, right + left].map(corners => {
     layout = ring_with("marble apex 0 0\n{corners}out left\nstay right")
-    report(Attempt(layout, Shot { aim: 0, speed: 1000 })).sorted()
+    report(Attempt(layout, Shot { aim: 0, speed: 1000 }, :fine)).sorted()
   }) else panic("two accounts")
 
   expect one == other
@@ -69,15 +71,16 @@ test "a shot from a spot is told as a fixed shooter's would be there, with one m
   (spot, x, y) = each((i32(0), "0.0", "209.0"), (180, "0.0", "-209.0"), (291, "-195.1", "74.9"))
   shot = Shot { aim: (spot + 181) % 360 * 100, speed: each(300, 800) }
 
-  var lines = report(Attempt(edge_ring_with(rest), Shot { ..shot, spot }))
+  var lines = report(Attempt(edge_ring_with(rest), Shot { ..shot, spot }, :fine))
   expect lines.remove(1) == "Spot {spot}°: set taw down at x {x}, y {y}."
-  expect lines == report(Attempt(layout_file.parse("ring 400\nshooter taw {x} {y}\n{rest}"), shot))
+  expect lines
+    == report(Attempt(layout_file.parse("ring 400\nshooter taw {x} {y}\n{rest}"), shot, :fine))
 }
 
 test "in tenths, only the aim and the strength are told differently" {
   layout = edge_ring_with("marble red 0 0\nout red")
   shot = Shot { spot: 291, aim: 11_200, speed: 2000 }
-  var lines = report(Attempt(layout, shot))
+  var lines = report(Attempt(layout, shot, :fine))
   lines[2] = lines[2].replace("Aim 112.00°", "Aim 112.0°")
   lines[3] = lines[3].replace("Strength 2.000 m/s", "Strength 2.0 m/s")
   expect report(Attempt(layout, shot, :tenths)) == lines

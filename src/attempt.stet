@@ -32,7 +32,7 @@ pub type Attempt {
 // The names of the two marbles that knocked too often.
 pub data Jam { striker: Text, struck: Text }
 
-pub fn Attempt.new(given: Layout, shot: Shot, precision: Precision = :fine) -> Attempt {
+pub fn Attempt.new(given: Layout, shot: Shot, precision: Precision) -> Attempt {
   proved require shot.fits(precision)
 
   claim fails == has_jam(play(set_down(given, shot.spot), shot.velocity()).knocks)

@@ -5,7 +5,7 @@ test "no two marbles knock more than 100 times in a shot that's fit for a card" 
   var rng = random.new(seed)
   layout = if rng.chance(0.8) { squeeze(edit rng) } else { tight_huddle(edit rng) }
   shot = Shot { aim: i32(rng.below(3) * 50), speed: 10 + rng.below(2000) }
-  attempt = Attempt(layout, shot) catch jam {
+  attempt = Attempt(layout, shot, :fine) catch jam {
     // It's refused only for two marbles that did knock 101 times, and was played no further.
     knocks = play(layout, shot.velocity()).knocks
     named = [jam.striker, jam.struck].filter_map(

@@ -3,7 +3,7 @@ import ./shot { Shot }
 
 fn row_of_three(speed: Int) -> Text {
   layout = ring_with("title Salt & pepper\nmarble a 0 0\nmarble b 0 50\nmarble c 3 100\nout c")
-  draw(Attempt(layout, Shot { aim: 0, speed }), ["Given."])
+  draw(Attempt(layout, Shot { aim: 0, speed }, :fine), ["Given."])
 }
 
 test "a card has the title, the shot, and each knock once and in order" {
@@ -24,22 +24,24 @@ test "a card for a miss doesn't call it successful" {
 
 test "a card has a green dot for each misjudged try that works" {
   layout = ring_with("marble red 0 0\nout red\nwobble 0 9")
-  card = draw(Attempt(layout, Shot { aim: 0, speed: 720 }), ["Given."])
+  card = draw(Attempt(layout, Shot { aim: 0, speed: 720 }, :fine), ["Given."])
   expect card.contains(">Works in 36 of 63 tries<")
   expect card.count("r='4.2' fill='{good}'") == 36
 }
 
 test "a card ticks the marbles that end as asked, and crosses the others" {
   layout = ring_with("marble red 0 0\nmarble blue 90 0\nout red\nstay blue")
-  lines =
-    draw(Attempt(layout, Shot { aim: 0, speed: 600 }), ["Given."]).lines().map(line => "{line}")
+  lines = draw(Attempt(layout, Shot { aim: 0, speed: 600 }, :fine), ["Given."])
+    .lines()
+    .map(line => "{line}")
   expect lines.any(line => line.contains("stroke='{good}'") and line.contains(">blue stays inside"))
   expect lines.any(line => line.contains("stroke='{bad}'") and line.contains(">red ends"))
 }
 
 test "a card gives the spot as large as the aim, and explains the edge's mark" {
   layout = edge_ring_with("marble red 0 0\nout red")
-  card = draw(Attempt(layout, Shot { spot: 291, aim: 11100, speed: each(200, 900) }), ["Given."])
+  card =
+    draw(Attempt(layout, Shot { spot: 291, aim: 11100, speed: each(200, 900) }, :fine), ["Given."])
   for figure in ["291°", "x -195.1, y 74.9", "111.00°"] {
     expect card.contains("font-size='25' font-weight='bold'>{figure}</text>")
   }

@@ -18,8 +18,8 @@ const spot_stride = 0.6180339887498949
 pub fn sample_shots(
   layout: Layout,
   count: SampleCount,
-  spots: [Spot?] = [none],
-  precision: Precision = :fine,
+  spots: [Spot?],
+  precision: Precision,
 ) -> List<Shot> {
   require not spots.is_empty(), speed_count(layout, precision) > 0
 
@@ -76,7 +76,7 @@ fn aims_to_try(layout: Layout, precision: Precision) -> List<Aim> {
 }
 
 // Any other aim moves no target.
-fn aims_at_marbles(layout: Layout, precision: Precision = :fine) -> List<Aim> {
+fn aims_at_marbles(layout: Layout, precision: Precision) -> List<Aim> {
   claim every aim in result { aim % precision.aim_step == 0 }
 
   hand = layout.marbles[shooter]

@@ -6,7 +6,7 @@ import ./shared_layouts { between_two_tenths, edge_ring_with, ring_with }
 
 test "the samples reach both edges of a marble and both ends of the speeds, and nothing else" {
   // The marble spans 4.17 degrees on each side of north.
-  shots = sample_shots(ring_with("marble red 0 0\nout red\nspeed 1 1.1"), 3000)
+  shots = sample_shots(ring_with("marble red 0 0\nout red\nspeed 1 1.1"), 3000, [none], :fine)
   aims = Set.of(shots.map(shot => shot.aim))
   expect aims.size == 2 * 417 + 1 and aims.has(417) and aims.has(full_turn - 417)
   speeds = shots.map(shot => shot.speed)
@@ -16,7 +16,7 @@ test "the samples reach both edges of a marble and both ends of the speeds, and 
 test "each part of the aims is sampled with each part of the speeds" {
   layout = ring_with("marble red 220 -220\nmarble near 0 0\nout near\nspeed 1 1.999")
   var counts = Map<(Bool, Int), Int>()
-  for shot in sample_shots(layout, 1000) {
+  for shot in sample_shots(layout, 1000, [none], :fine) {
     counts.increment((8000 < shot.aim < 10_000, shot.speed / 200))
   }
 
@@ -27,7 +27,7 @@ test "a small, distant marble can be aimed at" {
   layout = layout_file.parse(
     "ring 50\nshooter taw -10000 -10000 5\nmarble red 0 0 5\nmarble far 10000 -10000 5\nout red"
   )
-  expect aims_at_marbles(layout) == [4498, 4499, 4500, 4501, 4502, 8999, 9000, 9001]
+  expect aims_at_marbles(layout, :fine) == [4498, 4499, 4500, 4501, 4502, 8999, 9000, 9001]
 }
 
 test "each open spot gets its share of the samples, aimed at a marble from there" {
@@ -39,7 +39,7 @@ test "each open spot gets its share of the samples, aimed at a marble from there
   expect open == [5, 6, 7, 8, 9, 10, 180, 350, 351, 352, 353, 354, 355]
 
   samples = each(1, 12, 13, 14, 200)
-  shots = sample_shots(layout, samples, open)
+  shots = sample_shots(layout, samples, open, :fine)
   shares = open.map(spot => shots.count(shot => shot.spot == spot))
   expect shares.sum() == samples
   expect shares.all(share => samples / 13 <= share <= (samples + 12) / 13)
@@ -51,7 +51,7 @@ test "each open spot gets its share of the samples, aimed at a marble from there
 
 test "a few samples, or the first few of many, come from all round the ring" {
   layout = edge_ring_with("marble red 0 0\nout red")
-  shots = sample_shots(layout, each(12, 400), open_spots(layout))
+  shots = sample_shots(layout, each(12, 400), open_spots(layout), :fine)
   expect Set.of(shots[..12].filter_map(shot => shot.spot).map(spot => spot / 60)).size == 6
 }
 
@@ -60,7 +60,7 @@ test "each spot's samples cover its aims and the speeds, however many spots ther
   spots = each(i32(53), 93)
   layout = edge_ring_with("marble red 0 0\nout red\nspeed 1 2", [Arc { from: 10, to: 9 + spots }])
   var quarters = Set<(Spot, Bool, Bool)>()
-  for shot in sample_shots(layout, 12 * spots, open_spots(layout)) {
+  for shot in sample_shots(layout, 12 * spots, open_spots(layout), :fine) {
     spot = shot.spot else panic("an edge shooter's shot has a spot")
     quarters.add((spot, shot.aim < (spot + 180) * 100, shot.speed < 1500))
   }
@@ -71,7 +71,7 @@ test "each spot's samples cover its aims and the speeds, however many spots ther
 test "samples in tenths reach every tenth that's on a marble and in the speed line, and no other" {
   // The marble spans 4.17 degrees on each side of north.
   layout = ring_with("marble red 0 0\nout red\nspeed {each("1 1.2", "0.901 1.299")}")
-  shots = sample_shots(layout, 3000, precision: :tenths)
+  shots = sample_shots(layout, 3000, [none], :tenths)
   expect Set.of(shots.map(shot => Int(shot.aim)))
     == Set.of(List.filled_by(83, i => (10 * i - 410).floor_mod(full_turn)))
   expect Set.of(shots.map(shot => Int(shot.speed))) == Set.of([1000, 1100, 1200])

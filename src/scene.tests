@@ -2,7 +2,7 @@ import ./shared_layouts { ring_with }
 import ./shot { Shot }
 
 fn drawn(lines: Str) -> Text {
-  attempt = Attempt(ring_with(lines), Shot { aim: 0, speed: 1500 })
+  attempt = Attempt(ring_with(lines), Shot { aim: 0, speed: 1500 }, :fine)
   Scene(attempt).draw().xml()
 }
 

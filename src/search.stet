@@ -21,8 +21,8 @@ type Outcome = worked | missed | jammed
 pub fn best_shot(
   layout: Layout,
   samples: SampleCount,
-  spots: [Spot?] = [none],
-  precision: Precision = :fine,
+  spots: [Spot?],
+  precision: Precision,
 ) -> Found? {
   spec sampled = sample_shots(layout, samples, spots, precision)
   spec working = sampled.filter(shot => outcome_of(layout, shot) is :worked)

@@ -4,7 +4,7 @@ import ./layout_file
 import ./shared_layouts { between_two_tenths, edge_ring_with, longest_rattle, ring_with, squeeze }
 
 fn search(layout: Layout, samples: SampleCount) -> Found {
-  best_shot(layout, samples) else panic("some sample doesn't jam")
+  best_shot(layout, samples, [none], :fine) else panic("some sample doesn't jam")
 }
 
 fn works(layout: Layout, shot: Shot) -> Bool {
@@ -50,12 +50,13 @@ test "the search agrees with a plain ranking of its samples" {
     )
   )
   samples = each(19, 101)
-  successes = sample_shots(layout, samples).filter(shot => works(layout, shot))
+  successes = sample_shots(layout, samples, [none], :fine).filter(shot => works(layout, shot))
   ranked = successes.first_items((samples + 19) / 20).sorted_by(shot => {
     (-survivals(layout, shot), -survivals(layout, shot, 2.0), Int(shot.speed))
   })
 
-  expect best_shot(layout, samples) == Found { shot: ranked[0], successes: successes.size, jams: 0 }
+  expect best_shot(layout, samples, [none], :fine)
+    == Found { shot: ranked[0], successes: successes.size, jams: 0 }
 }
 
 test "a tie goes to the shot that best survives twice the wobble, before the gentlest" {
@@ -67,7 +68,8 @@ test "a tie goes to the shot that best survives twice the wobble, before the gen
 
 test "the nearest miss is the sample that falls least short" {
   layout = ring_with("marble red 0 0\nmarble blue 0 -150\nout red blue\nspeed 0.2 0.6")
-  short_by = sample_shots(layout, 100).map(shot => shortfall(layout, play(layout, shot.velocity())))
+  short_by = sample_shots(layout, 100, [none], :fine)
+    .map(shot => shortfall(layout, play(layout, shot.velocity())))
   found = search(layout, 100)
   expect found.successes == 0
   expect shortfall(layout, play(layout, found.shot.velocity())) == short_by.min()
@@ -85,9 +87,9 @@ test "samples that jam are counted, and are never the nearest miss" (seed: u32) 
   }
 
   samples = 1 + rng.below(8)
-  runs = sample_shots(layout, samples).map(shot => play(layout, shot.velocity()))
+  runs = sample_shots(layout, samples, [none], :fine).map(shot => play(layout, shot.velocity()))
   finished = runs.filter(run => longest_rattle(run.knocks) <= 100)
-  found = best_shot(layout, samples) else {
+  found = best_shot(layout, samples, [none], :fine) else {
     expect finished.is_empty()
     return
   }
@@ -101,11 +103,11 @@ test "one open spot is sampled and searched as a shooter that's fixed there is" 
   layout = edge_ring_with(rest, [Arc { from: 185, to: 185 }])
   fixed = layout_file.parse("ring 400\nshooter taw -18.2 -208.2\n{rest}")
   samples = each(1, 300)
-  expect sample_shots(layout, samples, open_spots(layout))
-    == sample_shots(fixed, samples).map(shot => Shot { ..shot, spot: 185 })
+  expect sample_shots(layout, samples, open_spots(layout), :fine)
+    == sample_shots(fixed, samples, [none], :fine).map(shot => Shot { ..shot, spot: 185 })
 
   found = search(fixed, samples)
-  expect best_shot(layout, samples, open_spots(layout))
+  expect best_shot(layout, samples, open_spots(layout), :fine)
     == Found { ..found, shot: Shot { ..found.shot, spot: 185 } }
 }
 
@@ -115,7 +117,7 @@ test "successes from all spots are ranked together, and so are misses" {
     Arc { from: 20, to: 22 },
     Arc { from: 200, to: 202 },
   ])
-  shots = sample_shots(layout, 200, open_spots(layout))
+  shots = sample_shots(layout, 200, open_spots(layout), :fine)
   successes = shots.filter(shot => works(layout, shot))
   expect successes.is_empty() != has_success
 
@@ -127,7 +129,7 @@ test "successes from all spots are ranked together, and so are misses" {
     shots.sorted_by(shot => shortfall(layout, play(set_down(layout, shot.spot), shot.velocity())))
   }
 
-  expect best_shot(layout, 200, open_spots(layout))
+  expect best_shot(layout, 200, open_spots(layout), :fine)
     == Found { shot: ranked[0], successes: successes.size, jams: 0 }
 }
 
@@ -155,7 +157,7 @@ test "a search in tenths ranks the round shots themselves" {
 test "a marble that lies between two tenths of a degree is missed by a search in tenths" {
   layout = between_two_tenths(each(-1, 1))
   expect search(layout, 20).successes > 0
-  expect best_shot(layout, 20, precision: :tenths) is some(found)
+  expect best_shot(layout, 20, [none], :tenths) is some(found)
     and found.successes == 0
     and found.shot.fits(:tenths)
 }

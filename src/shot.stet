@@ -23,12 +23,7 @@ pub fn Shot.fits(self, precision: Precision) -> Bool {
   @aim % precision.aim_step == 0 and @speed % precision.speed_step == 0
 }
 
-pub fn Shot.nearest(
-  degrees: F64,
-  meters_a_second: F64,
-  spot: Spot? = none,
-  precision: Precision = :fine,
-) -> Shot {
+pub fn Shot.nearest(degrees: F64, meters_a_second: F64, spot: Spot?, precision: Precision) -> Shot {
   require 0.0 <= degrees <= 360.0, 0.01 <= meters_a_second <= 10.0
 
   claim result.fits(precision)
@@ -69,15 +64,15 @@ test "an aim is a compass bearing" {
 test "a shot that's printed and typed in again is the same shot" (shot: Shot) {
   degrees = shot.degrees().to_fixed(2).to_float() else panic("a number")
   speed = (F64(shot.speed) / 1000.0).to_fixed(3).to_float() else panic("a number")
-  expect Shot.nearest(degrees, speed, shot.spot) == shot
+  expect Shot.nearest(degrees, speed, shot.spot, :fine) == shot
 }
 
-expect Shot.nearest(359.999, 1.0) == Shot { aim: 0, speed: 1000 }
+expect Shot.nearest(359.999, 1.0, none, :fine) == Shot { aim: 0, speed: 1000 }
 
 fn in_tenths(degrees: Str, meters_a_second: Str) -> Shot {
   [aim, speed] =
     [degrees, meters_a_second].filter_map(word => word.to_float()) else panic("two numbers")
-  Shot.nearest(aim, speed, precision: :tenths)
+  Shot.nearest(aim, speed, none, :tenths)
 }
 
 test "every typed figure goes to the nearer tenth, and a half goes up" {
