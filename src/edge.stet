@@ -68,7 +68,7 @@ pub fn is_open(layout: Layout, spot: Spot?) -> Bool {
         })
   }
 
-  degrees = spot else return layout.allowed_spots is none
+  degrees = spot else return layout.is_fixed(shooter)
   layout.allowed_spots is some(allowed)
     and allowed.has(degrees)
     and marbles_on(layout, degrees).is_empty()

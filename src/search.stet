@@ -72,7 +72,7 @@ fn play_shot(layout: Layout, shot: Shot) -> Run {
   claim identical(result, play(set_down(layout, shot.spot), shot.velocity()))
 
   // A fixed shooter is in place already, which saves copying the layout for every sample.
-  if layout.allowed_spots is none and shot.spot is none { return play(layout, shot.velocity()) }
+  if layout.is_fixed(shooter) and shot.spot is none { return play(layout, shot.velocity()) }
   play(set_down(layout, shot.spot), shot.velocity())
 }
 
