@@ -27,22 +27,22 @@ pub fn Board.reserve(edit self, center: Vector, reach: Vector) {
 
 pub fn Board.add_line(edit self, from: Vector, to: Vector) { @lines.push((from, to)) }
 
-// Returns the center of a free spot that's at least `gap` from `anchor`, or none if there's no room
+// Returns the center of a free area that's at least `gap` from `anchor`, or none if there's no room
 // nearby.
 pub fn Board.place(edit self, anchor: Vector, gap: F64, reach: Vector) -> Vector? {
-  var spots = List<(F64, Vector)>()
+  var choices = List<(F64, Vector)>()
   for further in [0.0, 12.0, 26.0] {
     for step in 0..16 {
       direction = heading(90.0 + 22.5 * F64(step))
       center = anchor + direction * (gap + further + direction.abs().dot(reach))
       area = Area { center, reach }
       if area.is_in_picture() and not @taken.any(other => other.overlaps(area)) {
-        spots.push((further + @clutter(area, anchor), center))
+        choices.push((further + @clutter(area, anchor), center))
       }
     }
   }
 
-  (_, center) = try spots.min_by(spot => spot.0)
+  (_, center) = try choices.min_by(((cost, _)) => cost)
   @reserve(center, reach)
   center
 }

@@ -198,10 +198,10 @@ fn Scene.labels(self) -> List<Html> {
 fn Scene.name_label(self, edit board: Board, marble: Size) -> Html {
   name = @attempt.layout.marbles[marble].name
   reach = vec2(text_width(name, name_size) / 2.0 + 1.0, 7.0)
-  spot = board.place(@start(marble), @radius(marble) + 6.0, reach) else return ""
+  center = board.place(@start(marble), @radius(marble) + 6.0, reach) else return ""
 
   // A name that a crowd pushed away is tied to its marble by a line.
-  nearest = @start(marble).max(spot - reach).min(spot + reach)
+  nearest = @start(marble).max(center - reach).min(center + reach)
   is_far = (nearest - @start(marble)).length() > @radius(marble) + 17.0
   tie: Html = if is_far {
     "<path d='M{pair(@start(marble))} {pair(nearest)}' stroke='{chalk}' opacity='0.5'/>"
@@ -210,7 +210,7 @@ fn Scene.name_label(self, edit board: Board, marble: Size) -> Html {
   }
 
   """
-    {tie}<text transform="translate({pair(spot)})" y="4" font-size="{name_size}" text-anchor="middle" fill="{chalk}" opacity="0.85">{name}</text>
+    {tie}<text transform="translate({pair(center)})" y="4" font-size="{name_size}" text-anchor="middle" fill="{chalk}" opacity="0.85">{name}</text>
 
     """
 }
@@ -218,11 +218,11 @@ fn Scene.name_label(self, edit board: Board, marble: Size) -> Html {
 fn Scene.knock_label(self, edit board: Board, index: Size) -> Html {
   knock = @attempt.run.knocks[index]
   point = @contact_point(knock)
-  spot = board.place(point, 14.0, vec2(badge_radius, badge_radius) + 1.0) else return ""
+  center = board.place(point, 14.0, vec2(badge_radius, badge_radius) + 1.0) else return ""
   """
-    <g>{@timeline.reveal_at(knock.time)}<path d="M{pair(point)} {pair(spot)}" stroke="#ffd866"/>
+    <g>{@timeline.reveal_at(knock.time)}<path d="M{pair(point)} {pair(center)}" stroke="#ffd866"/>
     <circle transform="translate({pair(point)})" r="2.2" fill="#ffd866"/>
-    {badge(index + 1, spot)}</g>
+    {badge(index + 1, center)}</g>
 
     """
 }
