@@ -6,6 +6,14 @@ import ./physics { play }
 import ./shared_layouts { crowd, dead_heat, huddle, ring_with, row_of_seven, shot_at_a_row }
 import ./shot { heading }
 
+fn replay_of(layout: Layout, run: Run) -> (Timeline, List<Track>) {
+  view = View(layout, run)
+  tracks = view.tracks(layout, run)
+  (Timeline(run, view, tracks), tracks)
+}
+
+fn timeline_of(layout: Layout, run: Run) -> Timeline { replay_of(layout, run).0 }
+
 // Works out where a viewer draws the marble, as the SVG standard says to.
 fn shown_at(frames: [Frame], at: F64) -> Vector {
   index = frames.find_last_where(frame => frame.at <= at) else panic("the first frame is at 0")
@@ -31,9 +39,7 @@ fn check_replay(seed: u32) {
   var rng = random.new(seed)
   layout = crowd(edit rng)
   run = play(layout, heading(rng.normal() * 8.0) * (10.0 + rng.float() * 3000.0))
-  view = View(layout, run)
-  tracks = view.tracks(layout, run)
-  timeline = Timeline(run, view, tracks)
+  (timeline, tracks) = replay_of(layout, run)
   for track in tracks {
     frames = timeline.frames(track)
     expect frames.map(frame => frame.at).is_sorted()
@@ -52,19 +58,12 @@ fn check_replay(seed: u32) {
 test "a harder shot is slowed more" {
   layout = ring_with("marble red 0 0\nout red")
   (speed, slowdown) = each((100.0, 2.0), (1000.0, 5.0), (10000.0, 41.0))
-  run = play(layout, vec2(0.0, speed))
-  view = View(layout, run)
-  expect Timeline(run, view, view.tracks(layout, run)).slowdown == slowdown
-}
-
-fn pauses_of(layout: Layout, run: Run) -> List<F64> {
-  view = View(layout, run)
-  Timeline(run, view, view.tracks(layout, run)).pauses
+  expect timeline_of(layout, play(layout, vec2(0.0, speed))).slowdown == slowdown
 }
 
 test "a touching row gets one pause, and the knock after it gets another" {
   layout = layout_file.parse(row_of_seven)
-  pauses = pauses_of(layout, play(layout, vec2(0.0, 1500.0)))
+  pauses = timeline_of(layout, play(layout, vec2(0.0, 1500.0))).pauses
   expect pauses.map(time => time.to_fixed(3)) == ["0.139", "0.195"]
 }
 
@@ -85,6 +84,6 @@ test "each of the first ten instants gets just one pause" (seed: u32) {
       if instants.all(instant => knock.time - instant > moment) { instants.push(knock.time) }
     }
 
-    expect pauses_of(layout, run) == instants.first_items(10)
+    expect timeline_of(layout, run).pauses == instants.first_items(10)
   }
 }

@@ -11,6 +11,21 @@ fn works(layout: Layout, shot: Shot) -> Bool {
   is_success(layout, play(set_down(layout, shot.spot), shot.velocity()))
 }
 
+// Returns what a search of these samples should find, if none jams. It ranks them by one sort,
+// where the search narrows them down in rounds.
+fn by_plain_ranking(layout: Layout, shots: [Shot]) -> Found {
+  successes = shots.filter(shot => works(layout, shot))
+  ranked = if successes.is_empty() {
+    shots.sorted_by(shot => shortfall(layout, play(set_down(layout, shot.spot), shot.velocity())))
+  } else {
+    successes.first_items((shots.size + 19) / 20).sorted_by(shot => {
+      (-survivals(layout, shot), -survivals(layout, shot, 2.0), Int(shot.speed))
+    })
+  }
+
+  Found { shot: ranked[0], successes: successes.size, jams: 0 }
+}
+
 test "an easy shot is found, well away from the edges of what works" {
   layout = ring_with("marble red 0 0\nout red")
   found = search(layout, 400)
@@ -40,7 +55,6 @@ test "if nothing works, the nearest miss is returned" {
   expect found.shot.speed > 640
 }
 
-// This ranks the successes by one sort, where the search narrows them down in rounds.
 test "the search agrees with a plain ranking of its samples" {
   layout = ring_with(
     each(
@@ -50,13 +64,9 @@ test "the search agrees with a plain ranking of its samples" {
     )
   )
   samples = each(19, 101)
-  successes = sample_shots(layout, samples, [none], :fine).filter(shot => works(layout, shot))
-  ranked = successes.first_items((samples + 19) / 20).sorted_by(shot => {
-    (-survivals(layout, shot), -survivals(layout, shot, 2.0), Int(shot.speed))
-  })
-
-  expect best_shot(layout, samples, [none], :fine)
-    == Found { shot: ranked[0], successes: successes.size, jams: 0 }
+  expected = by_plain_ranking(layout, sample_shots(layout, samples, [none], :fine))
+  expect expected.successes > 0
+  expect best_shot(layout, samples, [none], :fine) == expected
 }
 
 test "a tie goes to the shot that best survives twice the wobble, before the gentlest" {
@@ -118,19 +128,9 @@ test "successes from all spots are ranked together, and so are misses" {
     Arc { from: 200, to: 202 },
   ])
   shots = sample_shots(layout, 200, open_spots(layout), :fine)
-  successes = shots.filter(shot => works(layout, shot))
-  expect successes.is_empty() != has_success
-
-  ranked = if has_success {
-    successes.first_items(10).sorted_by(shot => {
-      (-survivals(layout, shot), -survivals(layout, shot, 2.0), Int(shot.speed))
-    })
-  } else {
-    shots.sorted_by(shot => shortfall(layout, play(set_down(layout, shot.spot), shot.velocity())))
-  }
-
-  expect best_shot(layout, 200, open_spots(layout), :fine)
-    == Found { shot: ranked[0], successes: successes.size, jams: 0 }
+  expected = by_plain_ranking(layout, shots)
+  expect (expected.successes > 0) == has_success
+  expect best_shot(layout, 200, open_spots(layout), :fine) == expected
 }
 
 test "a search in tenths ranks the round shots themselves" {
@@ -139,19 +139,9 @@ test "a search in tenths ranks the round shots themselves" {
   layout = each(ring_with(rest), edge_ring_with(rest, [Arc { from: 200, to: 202 }]))
   shots = sample_shots(layout, 200, open_spots(layout), :tenths)
   expect shots.all(shot => shot.aim % 10 == 0 and shot.speed % 100 == 0)
-  successes = shots.filter(shot => works(layout, shot))
-  expect successes.is_empty() != has_success
-
-  ranked = if has_success {
-    successes.first_items(10).sorted_by(shot => {
-      (-survivals(layout, shot), -survivals(layout, shot, 2.0), Int(shot.speed))
-    })
-  } else {
-    shots.sorted_by(shot => shortfall(layout, play(set_down(layout, shot.spot), shot.velocity())))
-  }
-
-  expect best_shot(layout, 200, open_spots(layout), :tenths)
-    == Found { shot: ranked[0], successes: successes.size, jams: 0 }
+  expected = by_plain_ranking(layout, shots)
+  expect (expected.successes > 0) == has_success
+  expect best_shot(layout, 200, open_spots(layout), :tenths) == expected
 }
 
 test "a marble that lies between two tenths of a degree is missed by a search in tenths" {
