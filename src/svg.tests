@@ -33,12 +33,6 @@ test "a color belongs to the marble that's named for it, and no other" (seed: u3
   }
 }
 
-test "grey is gray, and gold and silver aren't handed a color" {
-  layout = ring_with("marble grey 0 0\nmarble gold 30 0\nmarble silver 60 0\nout grey")
-  expect color_of(layout, 1) == Glass.gray.color
-  expect color_of(layout, 2) != Glass.blue.color and color_of(layout, 3) != Glass.green.color
-}
-
 // The names as README.md lists them, and the colors that any other marble is handed, in turn.
 const color_names = "red blue green yellow violet orange teal pink lime brown purple gray grey black white gold silver"
 const handed_out = "#f0544a #4f9cf5 #52c56f #f5d442 #b083f0 #f79a3e #3cc9c0 #f58fc2 #b5dd4c #b98558"
