@@ -2,20 +2,11 @@
 """Checks that a card's trails keep off its legend, and that their arrows can be seen whole."""
 import itertools
 import math
-import os
 import pathlib
-import re
-import subprocess
-import xml.etree.ElementTree as ElementTree
 
-SVG = "{http://www.w3.org/2000/svg}"
-EXAMPLES = pathlib.Path(__file__).resolve().parent.parent / "examples"
-SIDE, LEGEND_TOP = 700, 666  # Pixels.
+from cards import EXAMPLES, LEGEND_TOP, SIDE, SVG, make_card, numbers
+
 STROKE = 1  # How far a line's ink reaches from its middle.
-
-
-def numbers(text):
-    return [float(number) for number in re.findall(r"-?[\d.]+", text)]
 
 
 def points(text):
@@ -51,10 +42,7 @@ def labels(card):
 
 def check(layout, *options):
     """Returns how many of the card's trails end in an arrow."""
-    pathlib.Path("layout.txt").write_text(layout)
-    run = subprocess.run([os.environ["PROGRAM"], "layout.txt", "card.svg", *options], capture_output=True)
-    assert run.returncode in (0, 1), run.stderr
-    card = ElementTree.parse("card.svg").getroot()
+    card = make_card(layout, *options).card
     case = f"{layout!r} {' '.join(options)}"
 
     arrows = 0

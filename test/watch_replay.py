@@ -3,19 +3,11 @@
 import bisect
 import itertools
 import math
-import os
-import pathlib
 import re
-import subprocess
-import xml.etree.ElementTree as ElementTree
 
-SVG = "{http://www.w3.org/2000/svg}"
-EXAMPLES = pathlib.Path(__file__).resolve().parent.parent / "examples"
+from cards import EXAMPLES, LEGEND_TOP, SIDE, SVG, make_card, numbers
+
 ROUNDING = 0.05  # Pixels.
-
-
-def numbers(text):
-    return [float(number) for number in re.findall(r"-?[\d.]+", text)]
 
 
 class Marble:
@@ -96,7 +88,7 @@ def check_spot(card, account, lines, shooter, center, scale):
     for stretch in band.get("d").split("M")[1:]:
         spots = []
         for point in map(numbers, stretch.split("L")):
-            assert all(half_width < axis < 666 - half_width for axis in point)
+            assert all(half_width < axis < LEGEND_TOP - half_width for axis in point)
             assert abs(math.dist(point, center) - reach) < ROUNDING
             spots.append(round(math.degrees(math.atan2(point[0] - center[0], center[1] - point[1]))) % 360)
         assert len(spots) > 1  # A viewer draws nothing for a bare move.
@@ -109,28 +101,25 @@ def check_spot(card, account, lines, shooter, center, scale):
 
 def watch(layout, *options):
     """Returns whether the card calls its shot successful."""
-    command = [os.environ["PROGRAM"], str(layout), "card.svg", *options]
-    run = subprocess.run(command, capture_output=True, encoding="utf-8")
-    assert run.returncode in (0, 1), run.stderr
-    card = ElementTree.parse("card.svg").getroot()
+    card, account, is_success = make_card(layout, *options)
     groups = list(card.iter(SVG + "g"))
     marbles = [Marble(group) for group in groups if group.find(SVG + "use[@href='#glass']") is not None]
 
     for frame in range(400):
         shown = [(marble.place_at(frame / 400), marble.radius) for marble in marbles]
-        visible = [each for each in shown if all(0 < axis < 700 for axis in each[0])]
+        visible = [each for each in shown if all(0 < axis < SIDE for axis in each[0])]
         for (a, a_radius), (b, b_radius) in itertools.combinations(visible, 2):
             assert math.dist(a, b) > a_radius + b_radius - ROUNDING, f"overlap in frame {frame}"
 
     texts = [text.text for text in card.iter(SVG + "text")]
-    knocks = re.findall(r"^(\d+)\. ([\d.]+ s): (.*) at (.*)$", run.stdout, re.MULTILINE)
+    knocks = re.findall(r"^(\d+)\. ([\d.]+ s): (.*) at (.*)$", account, re.MULTILINE)
     assert [int(number) for number, _, _, _ in knocks] == list(range(1, len(knocks) + 1))
     times = [numbers(time) for _, time, _, _ in knocks]
     assert times == sorted(times)
     assert [event for _, _, event, _ in knocks] == [text for text in texts if " hits " in text]
 
     # These layouts list the shooter first.
-    lines = [line.split() for line in pathlib.Path(layout).read_text().splitlines() if line]
+    lines = [line.split() for line in layout.splitlines() if line]
     names = [words[1] for words in lines if words[0] in ("shooter", "marble")]
     ring = next(group for group in groups if group.find(SVG + "circle[@stroke='url(#chalk)']") is not None)
     center, ring_radius = numbers(ring.get("transform")), float(ring[0].get("r"))
@@ -139,7 +128,7 @@ def watch(layout, *options):
     # The first frame has to be the layout.
     scale = 2 * ring_radius / next(float(words[1]) for words in lines if words[0] == "ring")
     for marble, words in zip(marbles, (words for words in lines if words[0] in ("shooter", "marble"))):
-        x, y = check_spot(card, run.stdout, lines, marble, center, scale) if words[2] == "edge" else words[2:4]
+        x, y = check_spot(card, account, lines, marble, center, scale) if words[2] == "edge" else words[2:4]
         start = [center[0] + scale * float(x), center[1] - scale * float(y)]
         assert math.dist(marble.place_at(0), start) < ROUNDING, words[1]
 
@@ -151,13 +140,13 @@ def watch(layout, *options):
 
     goals = [(words[0], name) for words in lines if words[0] in ("out", "stay") for name in words[1:]]
     succeeds = all(is_as_asked(goal, name) for goal, name in goals)
-    assert succeeds == ("Successful shot" in texts) == (run.returncode == 0)
+    assert succeeds == ("Successful shot" in texts) == is_success
     return succeeds
 
 
 for example in sorted(EXAMPLES.glob("*.txt")):
-    assert watch(example)
-assert not watch(EXAMPLES / "ringer.txt", "--aim", "30", "--speed", "10")
+    assert watch(example.read_text())
+assert not watch((EXAMPLES / "ringer.txt").read_text(), "--aim", "30", "--speed", "10")
 
 # An edge shooter, with arcs of every kind, from the largest on the smallest ring to the reverse.
 for (ring, size), arcs in itertools.product(
@@ -165,13 +154,11 @@ for (ring, size), arcs in itertools.product(
     ["", "arc 90 90", "arc 350 10\narc 5 40\narc 180 180", "arc 200 359\narc 0 0", "arc 1 359"],
 ):
     layout = f"ring {ring}\nshooter taw edge {size}\nmarble red 3 4 5\nout red\nspeed 1 10\n{arcs}"
-    pathlib.Path("edge.txt").write_text(layout)
-    assert watch("edge.txt", "--samples", "100")
+    assert watch(layout, "--samples", "100")
 
 # A rack of 105 touching marbles, at speeds up to the fastest that a layout may ask for.
 rack = ["ring 600", "shooter taw 0 -320 25", "speed 5 10", "out m13_0 m13_13"]
 for row in range(14):
     for column in range(row + 1):
         rack.append(f"marble m{row}_{column} {16 * column - 8 * row} {8 * math.sqrt(3) * row - 60}")
-pathlib.Path("rack.txt").write_text("\n".join(rack))
-assert watch("rack.txt", "--samples", "20")
+assert watch("\n".join(rack), "--samples", "20")
